@@ -1,0 +1,86 @@
+// The ways in which a motor can go into a toy.
+import ./geometry { Orientation, Vector, cross, direction, orientations, rotated }
+import ./motor { Casing }
+import ./toy { Toy }
+
+// What rules an orientation out. They're checked in this order, so a later one is a nearer miss.
+pub table Fault   | label: Str {
+  axle_not_across | "Axle misses the wheels"
+  backward        | "Drives backward"
+  too_big         | "Too big"
+  key_blocked     | "Key on the wrong side"
+  scrapes         | "Scrapes the floor"
+}
+
+pub fn fault_of(casing: Casing, orientation: Orientation, toy: Toy) -> Fault? {
+  claim (result is none) == is_sound(casing, orientation, toy)
+
+  if orientation.left.axis != :across { return :axle_not_across }
+  if (orientation.left == :left) != (casing.spin == :clockwise) { return :backward }
+
+  room = orientation.turn(casing.block)
+  cavity = toy.cavity
+  if room.length > cavity.length or room.width > cavity.width or room.height > cavity.height {
+    return :too_big
+  }
+
+  key_side = orientation.side_of(casing.key_face)
+  if not toy.key_sides.any(side => side == key_side) { return :key_blocked }
+  if casing.reach(orientation.face_at(:bottom)) * 2 >= toy.wheel { return :scrapes }
+  none
+}
+
+// The first orientation that works, or else the one that comes nearest to working.
+pub fn best_orientation(casing: Casing, toy: Toy) -> Orientation {
+  claim every other: Orientation {
+    if is_sound(casing, other, toy) { is_sound(casing, result, toy) }
+  }
+
+  tried = orientations()
+  if tried.first_where(way => fault_of(casing, way, toy) is none) is some(sound) { return sound }
+  tried.max_by(way => fault_of(casing, way, toy).map(fault => Int(fault)) else 0)
+    else panic("there are 24 orientations")
+}
+
+// The rule for offering a motor, stated as geometry and apart from the checks above.
+pub spec fn is_sound(casing: Casing, orientation: Orientation, toy: Toy) -> Bool {
+  fits_cavity(casing, orientation, toy)
+    and has_key_allowed(casing, orientation, toy)
+    and drives_forward(casing, orientation)
+    and clears_floor(casing, orientation, toy)
+}
+
+// With one corner of the casing in a corner of the cavity, the far corner is inside it too.
+spec fn fits_cavity(casing: Casing, orientation: Orientation, toy: Toy) -> Bool {
+  block = casing.block
+  diagonal = Vector { x: block.length.units, y: block.width.units, z: block.height.units }
+  corner = rotated(orientation, diagonal)
+  corner.x.abs() <= toy.cavity.length.units
+    and corner.y.abs() <= toy.cavity.width.units
+    and corner.z.abs() <= toy.cavity.height.units
+}
+
+spec fn has_key_allowed(casing: Casing, orientation: Orientation, toy: Toy) -> Bool {
+  any side in toy.key_sides {
+    direction(side) == rotated(orientation, direction(casing.key_face))
+  }
+}
+
+// A toy goes forward when the bottom of its wheel sweeps toward the rear. By the right-hand rule, a
+// clockwise spin is a vector that points away from whoever is looking at it.
+spec fn drives_forward(casing: Casing, orientation: Orientation) -> Bool {
+  spin = direction(if casing.spin == :clockwise { :left } else { :right })
+  cross(rotated(orientation, spin), direction(:bottom)) == direction(:rear)
+}
+
+// Measured from the axle, two opposite corners of the casing are both above the floor.
+spec fn clears_floor(casing: Casing, orientation: Orientation, toy: Toy) -> Bool {
+  near = Vector { x: -casing.axle_from_rear.units, y: 0, z: -casing.axle_from_bottom.units }
+  far = Vector {
+    x: near.x + casing.block.length.units,
+    y: 0,
+    z: near.z + casing.block.height.units,
+  }
+
+  2 * min(rotated(orientation, near).z, rotated(orientation, far).z) > -toy.wheel.units
+}

@@ -1,0 +1,29 @@
+// The toy that a motor has to go into, and the floor that it runs on.
+import ./geometry { Block, Mm, Side }
+
+pub type Grams = Decimal(1)
+pub type Weight = Grams where 1.0 <= it <= 2000.0, "Enter from 1 to 2,000 g."
+pub type Diameter = Mm where 5.0 <= it <= 200.0, "Enter from 5 to 200 mm."
+
+// These are plausible figures for rubber tires, and weren't measured. `grip` is the coefficient of
+// friction, in percent. `sink` is how far ahead of the axle the floor pushes back on a rolling
+// wheel, in micrometers, which is why a small wheel suffers most on a soft floor.
+pub table Floor | label: Str    | grip: Int | sink: Int {
+  tile          | "Glazed tile" | 35        | 350
+  wood          | "Wood"        | 55        | 600
+  mat           | "Foam mat"    | 90        | 1300
+  carpet        | "Carpet"      | 75        | 2200
+  rug           | "Shaggy rug"  | 65        | 3600
+}
+
+// A key underneath would hit the floor, so that side is never allowed.
+pub type KeySide = Side where it != :bottom
+
+// `weight` leaves out the motor.
+pub data Toy {
+  cavity: Block,
+  key_sides: List<KeySide>,
+  weight: Weight,
+  wheel: Diameter,
+  floor: Floor,
+}
