@@ -1,5 +1,7 @@
 // What a maker's data sheet says about a motor.
 import ./geometry { Block, Length, Mm, Side }
+import ./pricing { PriceList }
+import ./toy { Weight }
 
 // The way that the axle turns, to someone who is looking at the motor's right face.
 pub type Spin = clockwise | counterclockwise
@@ -23,3 +25,16 @@ pub fn Casing.reach(self, face: Side) -> Mm {
     :left | :right => 0.0
   }
 }
+
+type Figure = Int where 1 <= it <= 10_000
+type Percent = Int where 0 <= it <= 100
+
+pub data Works {
+  key_torque: Figure,      // What the last turn of the key takes, in mN·m.
+  turns: Figure,           // The turns of the key in a full wind.
+  ratio: Figure,           // The turns of the axle for each one of the key.
+  free_rpm: Figure,        // The axle's speed at full wind, with the wheels off the floor.
+  final_percent: Percent,  // How much of the torque is left just before the spring runs out.
+}
+
+pub data Motor { name: Text, casing: Casing, weight: Weight, works: Works, prices: PriceList }

@@ -1,0 +1,83 @@
+// What happens at the moment when a fully wound toy is let go. This is all in whole numbers, so the
+// torques that the page shows are the very ones that decide it.
+import ./motor { Motor }
+import ./toy { Toy }
+
+pub const efficiency_percent = 60  // The gears lose the rest of the spring's torque.
+pub const breakaway_percent = 130  // Starting takes more torque than rolling on does.
+pub const driven_percent = 60      // This much of the weight rests on the driven wheels.
+const bearing_percent = 2          // The axles drag with this much of the weight.
+
+// In mN·m, so that its units are µN·m.
+pub type Torque = Decimal(3)
+
+pub table Launch | label: Str       | moves: Bool {
+  clean          | "Clean start"    | true
+  wheelspin      | "Wheelspin"      | true
+  stuck          | "Spins in place" | false
+  stalled        | "Stalled"        | false
+}
+
+pub fn launch_of(motor: Motor, toy: Toy) -> Launch {
+  spec is_strong_enough = axle_torque(motor) >= starting_torque(motor, toy)
+  claim (result == :stalled) == not is_strong_enough
+  claim result.moves
+    == (is_strong_enough and grip_torque(motor, toy) >= starting_torque(motor, toy))
+  claim if result.moves {
+    (result == :wheelspin) == (axle_torque(motor) > grip_torque(motor, toy))
+  }
+
+  needed = starting_torque(motor, toy)
+  if axle_torque(motor) < needed { return :stalled }
+  if grip_torque(motor, toy) < needed { return :stuck }
+  if axle_torque(motor) > grip_torque(motor, toy) { :wheelspin } else { :clean }
+}
+
+// What the motor gives at full wind. Supplies round down and needs round up, so that rounding never
+// starts a toy.
+pub fn axle_torque(motor: Motor) -> Torque {
+  Torque.units(motor.works.key_torque * 1000 * efficiency_percent / (100 * motor.works.ratio))
+}
+
+// What it takes to keep the toy rolling.
+pub fn rolling_torque(motor: Motor, toy: Toy) -> Torque {
+  lever = toy.floor.sink + radius_in_micrometers(toy) * bearing_percent / 100
+  Torque.units((load_in_micronewtons(motor, toy) * lever).ceil_div(1_000_000))
+}
+
+pub fn starting_torque(motor: Motor, toy: Toy) -> Torque {
+  Torque.units((rolling_torque(motor, toy).units * breakaway_percent).ceil_div(100))
+}
+
+// The most that the tires can pass to the floor without slipping.
+pub fn grip_torque(motor: Motor, toy: Toy) -> Torque {
+  friction = load_in_micronewtons(motor, toy) * driven_percent * toy.floor.grip / (100 * 100)
+  Torque.units(friction * radius_in_micrometers(toy) / 1_000_000)
+}
+
+// A tenth of a gram weighs 981 µN.
+fn load_in_micronewtons(motor: Motor, toy: Toy) -> Int {
+  (toy.weight.units + motor.weight.units) * 981
+}
+
+fn radius_in_micrometers(toy: Toy) -> Int { toy.wheel.units * 50 }
+
+pub proof fn more_weight_never_cures_a_stall(motor: Motor, toy: Toy, heavier: Toy) {
+  require heavier.weight >= toy.weight and heavier.wheel == toy.wheel and heavier.floor == toy.floor
+  claim if launch_of(motor, toy) == :stalled { launch_of(motor, heavier) == :stalled }
+}
+
+// A spring that couldn't lift the toy out of its dent in the floor, even through perfect gears and
+// bearings, is always called stalled. Both sides are in µN·µm.
+pub proof fn a_hopeless_spring_is_stalled(motor: Motor, toy: Toy) {
+  spec dent = (toy.weight.units + motor.weight.units) * 981 * toy.floor.sink
+  claim if motor.works.key_torque * 1_000_000_000 <= dent * motor.works.ratio {
+    launch_of(motor, toy) == :stalled
+  }
+
+  prove rolling_torque(motor, toy).units * 1_000_000 >= dent
+  prove axle_torque(motor).units * motor.works.ratio <= motor.works.key_torque * 1000
+  prove if motor.works.key_torque * 1_000_000_000 <= dent * motor.works.ratio {
+    axle_torque(motor).units * 1_000_000 <= dent
+  }
+}
