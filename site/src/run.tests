@@ -1,0 +1,82 @@
+import ./motor { Works }
+import ./samples { cart, plain_motor, with_torque }
+
+// Newton's law in tiny steps of time, straight from the data sheet. It gives meters and seconds.
+pub fn slow_model(motor: Motor, toy: Toy) -> (F64, F64) {
+  (works, tick) = (motor.works, 0.0005)
+  radius = F64(toy.wheel) / 2000.0
+  mass = (F64(toy.weight) + F64(motor.weight)) / 1000.0
+  full_push = F64(works.key_torque) / 1000.0 * 0.6 / F64(works.ratio) / radius
+  free_speed = F64(works.free_rpm) / 60.0 * 2.0 * pi * radius
+  spring_length = F64(works.turns * works.ratio) * 2.0 * pi * radius
+  drag = mass * 9.81 * (0.02 + F64(toy.floor.sink) / 1_000_000.0 / radius)
+  grip = mass * 9.81 * 0.6 * F64(toy.floor.grip) / 100.0
+
+  var meters = 0.0, seconds = 0.0, speed = 0.0, used = 0.0
+  while seconds == 0.0 or speed > 0.0 {
+    spring = full_push * (1.0 - used / spring_length * F64(100 - works.final_percent) / 100.0)
+    push = if used < spring_length {
+      spring - full_push * (speed / free_speed).powi(2)
+    } else {
+      0.0
+    }
+
+    used += tick
+      * (if push > grip { free_speed * ((spring - grip) / full_push).sqrt() } else { speed })
+    speed += (min(push, grip) - drag) / mass * tick
+    meters += speed * tick
+    seconds += tick
+  }
+
+  (meters, seconds)
+}
+
+test "a toy that grips goes as far as its wheels roll, and then coasts a little" {
+  // Fifty turns of a 40 mm wheel are 6.283 m. It's then doing 0.628 × √((1.5 − 0.981) ÷ 3), which
+  // is 0.26 m/s, and it slows at 0.49 m/s².
+  end = estimate(plain_motor, cart).end()
+  expect end.meters.is_near(6.283 + 0.07, 0.005) and end.unwound == 1.0
+}
+
+test "a weak spring stops about where it has faded to the rolling torque" {
+  // 1.5 mN·m fades to 0.981 when it's 69% unwound.
+  end = estimate(with_torque(25), cart).end()
+  expect 0.69 < end.unwound < 0.75 and end.meters.is_near(6.283 * end.unwound, 0.001)
+}
+
+test "wheelspin wastes the spring" {
+  run = estimate(with_torque(900), cart)
+  expect run.at(0.05).is_slipping and not run.at(3.0).is_slipping
+  spent = run.samples.first_where(sample => sample.unwound == 1.0) else panic("it runs out")
+  expect spent.meters < 6.25
+}
+
+test "a stalled toy never moves" {
+  expect estimate(with_torque(21), cart).at(each(0.0, 5.0)) == Sample {}
+}
+
+test "the estimate is within 1% of a slow model" {
+  motor = with_torque(each(22, 25, 50, 200, 900))
+  fast = Motor { ..motor, works: Works { ..motor.works, free_rpm: each(100, 300, 2000) } }
+  toy = Toy { ..cart, floor: each(:tile, :wood) }
+  (meters, seconds) = slow_model(fast, toy)
+  end = estimate(fast, toy).end()
+  expect end.meters.is_near(meters, meters / 100.0)
+  expect end.seconds.is_near(seconds, seconds / 100.0)
+}
+
+test "any run goes only forward, and comes to rest" (works: Works, toy: Toy) {
+  run = estimate(Motor { ..plain_motor, works }, toy)
+  for at in 1..run.samples.size {
+    (before, after) = (run.samples[at - 1], run.samples[at])
+    expect after.seconds >= before.seconds and after.meters >= before.meters
+  }
+
+  expect run.end().speed == 0.0 and run.end().seconds.is_finite()
+}
+
+test "a time between two samples is between their places" {
+  run = Run { samples: [Sample {}, Sample { seconds: 2.0, meters: 3.0, unwound: 1.0 }] }
+  expect run.at(0.5) == Sample { seconds: 0.5, meters: 0.75, unwound: 0.25 }
+  expect run.at(9.0) == run.end()
+}
