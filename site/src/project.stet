@@ -1,0 +1,23 @@
+// What the designer has entered, which is saved in the browser, and all that follows from it.
+import json { Json }
+import storage
+import ./catalog
+import ./examples { Example }
+import ./pricing { Quantity }
+import ./toy { Toy }
+import ./trial { try_motor }
+import ./wishes { Wishes }
+
+data Saved { toy: Toy, toys: Quantity = 2000, wishes: Wishes = Wishes {} }
+Saved is Json
+
+live store = storage.slot("project", Saved { toy: Example.duckling.toy() })
+
+pub live toy = @store.value.toy
+pub live toys = @store.value.toys
+pub live wishes = @store.value.wishes
+pub live trials = catalog.motors.map(motor => try_motor(motor, @toy, @toys))
+
+pub fn set_toy(changed: Toy) { @store.change(saved => saved.toy = changed) }
+
+pub fn set_toys(count: Quantity) { @store.change(saved => saved.toys = count) }

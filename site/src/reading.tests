@@ -1,0 +1,20 @@
+// Helpers for the page tests.
+import test_tabs { BrowserTab, css }
+
+pub fn enter(tab: BrowserTab, label: Str, text: Str) {
+  tab.type(label, text)
+  tab.press("enter")
+}
+
+// The numbers on the tabs: matches, filtered out, won't move and won't mount.
+pub fn shelf_counts(tab: BrowserTab) -> Text { tab.texts(css("[role=tab] .count")).join(" ") }
+
+pub fn names(tab: BrowserTab) -> List<Text> { tab.texts(css("[data-figure=name] > :first-child")) }
+
+pub fn open_shelf(tab: BrowserTab, shelf: Str) { tab.click(css("[role=tab] .shelf-{shelf}")) }
+
+// All that the table says about one motor.
+pub fn row_of(tab: BrowserTab, name: Str) -> Text {
+  at = names(tab).find(name) else return "It isn't listed."
+  tab.texts(css("tbody tr:nth-child({at + 1}) [data-figure] > *"))[1..].join(" | ")
+}
