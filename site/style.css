@@ -42,6 +42,9 @@ h2 { font-family: var(--font-heading); font-size: 1.15rem; }
   background: var(--card);
 }
 
+.title-bar { display: flex; flex-wrap: wrap; gap: 0.5rem 0.75rem; align-items: center; margin-bottom: 0.6rem; }
+.title-bar > :first-child { margin-inline-end: auto; }
+
 @media (min-width: 70rem) {
   .bench { grid-template-columns: 19.5rem 1fr; grid-template-rows: auto 1fr; }
   .sidebar { position: sticky; top: 1rem; grid-row: span 2; max-height: calc(100dvh - 2rem); overflow-y: auto; }

@@ -1,5 +1,6 @@
 // A catalog of spring motors, sorted by what each one would do inside the designer's own toy.
 import widgets/toasts
+import ./filters { Filters }
 import ./project
 import ./shelves { Shelves }
 import ./toy_form { ToyForm }
@@ -14,6 +15,7 @@ view Page() {
   <main class="bench">
     <div class="panel sidebar"><ToyForm toy={project.toy}/></div>
     <section class="panel" aria-label="Catalog">
+      <Filters/>
       <Shelves/>
     </section>
   </main>

@@ -6,7 +6,7 @@ import ./examples { Example }
 import ./pricing { Quantity }
 import ./toy { Toy }
 import ./trial { try_motor }
-import ./wishes { Wishes }
+import ./wishes { Band, Measure, Wishes }
 
 data Saved { toy: Toy, toys: Quantity = 2000, wishes: Wishes = Wishes {} }
 Saved is Json
@@ -21,3 +21,9 @@ pub live trials = catalog.motors.map(motor => try_motor(motor, @toy, @toys))
 pub fn set_toy(changed: Toy) { @store.change(saved => saved.toy = changed) }
 
 pub fn set_toys(count: Quantity) { @store.change(saved => saved.toys = count) }
+
+pub fn set_band(measure: Measure, band: Band) {
+  @store.change(saved => saved.wishes.band(measure) = band)
+}
+
+pub fn clear_wishes() { @store.change(saved => saved.wishes = Wishes {}) }

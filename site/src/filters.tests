@@ -1,0 +1,49 @@
+import test_tabs { css, open_tab }
+import ./reading { names, open_shelf, shelf_counts }
+
+with test_tabs
+
+test "the four filters narrow the matches together" {
+  tab = open_tab("/")
+  tab.type("Least distance", "900")
+  expect shelf_counts(tab) == "9 14 7 30"
+  tab.type("Least time", "200")
+  tab.type("Most time", "450")
+  expect names(tab) == ["Gecko 11", "Firefly 13", "Gecko 13", "Magpie 14"]
+  tab.type("Most effort", "33")
+  expect names(tab) == ["Gecko 11", "Firefly 13", "Gecko 13"]
+  tab.type("Most price", "190")
+  expect names(tab) == ["Firefly 13", "Gecko 13"]
+  expect tab.texts(css(".filter output"))
+    == ["At least 9 m", "20 s to 45 s", "Up to 33 mN·m", "Up to ¥1.90"]
+  open_shelf(tab, "filtered")
+  expect names(tab).size == 21 and not names(tab).has("Gecko 13")
+}
+
+test "the top of a slider lets through a motor that's off its scale" {
+  tab = open_tab("/")
+  tab.type("Most price", "795")
+  expect not names(tab).has("Carp 23")  // It comes to ¥8.30 a toy.
+  tab.type("Most price", "800")
+  expect names(tab).has("Carp 23")
+}
+
+test "filters outlast a reload, and clearing them puts the thumbs back" {
+  tab = open_tab("/")
+  tab.type("Least distance", "1500")
+  tab.reload()
+  expect names(tab) == ["Carp 23", "Sparrow 18"] and tab.value("Least distance") == "1500"
+  tab.click("Clear filters")
+  expect shelf_counts(tab) == "23 0 7 30" and tab.value("Least distance") == "0"
+  expect tab.is_disabled("Clear filters")
+}
+
+test "a histogram's bar counts its motors, and those that pass" {
+  tab = open_tab("/")
+  tab.type("Most price", "190")
+
+  // Three motors go from 10 to 11 m, and one of them costs too much.
+  bar = "[data-measure=distance] g:nth-child(11)"
+  expect tab.attribute(css("{bar} .moving"), "height") == "3"
+  expect tab.attribute(css("{bar} .passing"), "height") == "2"
+}
