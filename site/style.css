@@ -50,6 +50,11 @@ h2 { font-family: var(--font-heading); font-size: 1.15rem; }
   .sidebar { position: sticky; top: 1rem; grid-row: span 2; max-height: calc(100dvh - 2rem); overflow-y: auto; }
 }
 
+.lane-1 { --lane: #c93c2a; }
+.lane-2 { --lane: #1f6bb5; }
+.lane-3 { --lane: #20794f; }
+.lane-4 { --lane: #8346ad; }
+
 .shelf-offered { --shelf: #4cbf8b; }
 .shelf-filtered { --shelf: #86aedd; }
 .shelf-still { --shelf: #ee6f5b; }

@@ -4,6 +4,7 @@ import ./filters { Filters }
 import ./project
 import ./shelves { Shelves }
 import ./toy_form { ToyForm }
+import ./track { Track }
 
 view Page() {
   <header class="masthead">
@@ -14,6 +15,7 @@ view Page() {
   </header>
   <main class="bench">
     <div class="panel sidebar"><ToyForm toy={project.toy}/></div>
+    <section class="panel" aria-label="Track"><Track/></section>
     <section class="panel" aria-label="Catalog">
       <Filters/>
       <Shelves/>

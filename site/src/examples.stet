@@ -12,6 +12,7 @@ pub table Example | label: Str {
 pub fn Example.toy(self) -> Toy {
   match self {
     :beetle => Toy {
+      shell: :beetle,
       cavity: Block { length: 28.0, width: 14.0, height: 15.0 },
       key_sides: [:left, :right, :top],
       weight: 12.0,
@@ -19,6 +20,7 @@ pub fn Example.toy(self) -> Toy {
       floor: :tile,
     }
     :duckling => Toy {
+      shell: :duckling,
       cavity: Block { length: 36.0, width: 18.0, height: 25.0 },
       key_sides: [:right, :top, :rear],
       weight: 48.0,
@@ -26,6 +28,7 @@ pub fn Example.toy(self) -> Toy {
       floor: :wood,
     }
     :robot => Toy {
+      shell: :robot,
       cavity: Block { length: 21.0, width: 19.0, height: 38.0 },
       key_sides: [:left, :rear],
       weight: 70.0,
@@ -33,6 +36,7 @@ pub fn Example.toy(self) -> Toy {
       floor: :wood,
     }
     :truck => Toy {
+      shell: :truck,
       cavity: Block { length: 48.0, width: 26.0, height: 32.0 },
       key_sides: [:left, :right],
       weight: 95.0,

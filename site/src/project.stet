@@ -3,12 +3,19 @@ import json { Json }
 import storage
 import ./catalog
 import ./examples { Example }
+import ./lineup { Lineup }
 import ./pricing { Quantity }
 import ./toy { Toy }
-import ./trial { try_motor }
+import ./trial { Trial, try_motor }
 import ./wishes { Band, Measure, Wishes }
 
-data Saved { toy: Toy, toys: Quantity = 2000, wishes: Wishes = Wishes {} }
+data Saved {
+  toy: Toy,
+  toys: Quantity = 2000,
+  wishes: Wishes = Wishes {},
+  lineup: Lineup = Lineup { lanes: ["Gecko 11", "Carp 15", "Firefly 6", none] },
+}
+
 Saved is Json
 
 live store = storage.slot("project", Saved { toy: Example.duckling.toy() })
@@ -16,7 +23,10 @@ live store = storage.slot("project", Saved { toy: Example.duckling.toy() })
 pub live toy = @store.value.toy
 pub live toys = @store.value.toys
 pub live wishes = @store.value.wishes
+pub live lineup = @store.value.lineup
 pub live trials = catalog.motors.map(motor => try_motor(motor, @toy, @toys))
+
+pub fn trial_of(name: Str) -> Trial? { @trials.first_where(trial => trial.motor.name == name) }
 
 pub fn set_toy(changed: Toy) { @store.change(saved => saved.toy = changed) }
 
@@ -27,3 +37,7 @@ pub fn set_band(measure: Measure, band: Band) {
 }
 
 pub fn clear_wishes() { @store.change(saved => saved.wishes = Wishes {}) }
+
+pub fn enter(name: Str) -> Bool { @store.change(saved => saved.lineup.enter(name)) }
+
+pub fn withdraw(name: Str) { @store.change(saved => saved.lineup.withdraw(name)) }

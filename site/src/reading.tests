@@ -18,3 +18,9 @@ pub fn row_of(tab: BrowserTab, name: Str) -> Text {
   at = names(tab).find(name) else return "It isn't listed."
   tab.texts(css("tbody tr:nth-child({at + 1}) [data-figure] > *"))[1..].join(" | ")
 }
+
+// How far along its course something on the track is drawn, in percent.
+pub fn left_of(tab: BrowserTab, selector: Str) -> F64 {
+  style = tab.attribute(css(selector), "style") else panic("it has no style")
+  style.replace("left:", "").cut('%').0.trim().to_float() else panic("it isn't placed")
+}

@@ -3,6 +3,7 @@ import fields
 import extra/data_table { column }
 import widgets/tabs
 import ./catalog
+import ./finalists { FinalistButton }
 import ./pricing { Yuan }
 import ./project
 import ./trial { Meters, Outcome, Seconds, Trial }
@@ -64,6 +65,7 @@ pub view Shelves() {
     column("effort", "Winding"),
     column("per_toy", "Per toy"),
     column("total", "Order"),
+    column("finalist", "Finalist", cell_class: "card-top", has_data: false),
   ]
   live table = data_table.table(
     rows_on(@open),
@@ -88,7 +90,14 @@ pub view Shelves() {
   </tabs.Tabs>
   <tabs.Panel id="shelves">
     <data_table.Table table={@table} label="Motors" empty={empty_text(@open)} class="motors">
-      view cell(row, field) { <Cell trial={project.trials[row.at]} field={field}/> }
+      view cell(row, field) {
+        trial = project.trials[row.at]
+        if field == "finalist" {
+          <FinalistButton trial={trial}/>
+        } else {
+          <Cell trial={trial} field={field}/>
+        }
+      }
     </data_table.Table>
   </tabs.Panel>
 }

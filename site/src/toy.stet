@@ -19,6 +19,9 @@ pub table Floor | label: Str    | grip: Int | sink: Int {
 // A key underneath would hit the floor, so that side is never allowed.
 pub type KeySide = Side where it != :bottom
 
+// The shell only decides how the toy is drawn.
+pub type Shell = beetle | duckling | robot | truck
+
 // `weight` leaves out the motor.
 pub data Toy {
   cavity: Block,
@@ -26,4 +29,5 @@ pub data Toy {
   weight: Weight,
   wheel: Diameter,
   floor: Floor,
+  shell: Shell = :duckling,
 }

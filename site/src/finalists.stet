@@ -1,0 +1,37 @@
+// Choosing the motors that go on the track.
+import icons { Icon }
+import widgets/toasts
+import ./lineup { lane_count }
+import ./project
+import ./trial { Trial }
+
+action enter(name: Text) {
+  skip if running for name
+
+  if project.enter(name) { return }
+  last = project.lineup.lanes[lane_count - 1] else panic("the track is full")
+  if await toasts.show_with_button("There's no lane free for {name}.", "Replace {last}") {
+    // A lane may have come free while the question was showing.
+    if project.enter(name) { return }
+    project.withdraw(last)
+    _ = project.enter(name)
+  }
+}
+
+// A motor that won't mount can't be entered, though it can be withdrawn if it's there already.
+pub view FinalistButton(trial: Trial) {
+  name = trial.motor.name
+  lane = project.lineup.lane_of(name)
+
+  if lane is none and trial.outcome is :refused(_) { return }
+
+  <button
+    class="small lane-{(lane else 0) + 1}"
+    aria-label="Race {name}"
+    aria-pressed={lane is not none}
+    on.click={if lane is none { enter(name) } else { project.withdraw(name) }}
+  >
+    <Icon name={if lane is none { icons.plus } else { icons.check }}/>
+    if lane is some(at) { "Lane {at + 1}" } else { "Race" }
+  </button>
+}

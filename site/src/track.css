@@ -1,0 +1,60 @@
+.track { display: grid; gap: 3px; margin: 0; padding: 0; list-style: none; }
+.lane { --toy-width: 3.6rem; display: grid; grid-template-columns: 11.5rem 1fr; gap: 0 0.4rem; margin: 0; }
+
+.entrant { display: flex; gap: 0.5rem; align-items: center; min-height: 2rem; }
+.nameplate { display: grid; flex: 1; justify-items: start; line-height: 1.25; white-space: nowrap; }
+.nameplate small { font-size: 0.75rem; }
+
+.bib {
+  flex: none;
+  width: 1.5rem;
+  border-radius: 50%;
+  background: var(--lane);
+  color: white;
+  font: 700 0.8rem / 1.5rem var(--font-sans);
+  text-align: center;
+}
+
+/* A floor is the same color in the dark, so what's written on it is too. */
+.floor { display: grid; height: 3.9rem; border-radius: 0.35rem; box-shadow: inset 0 -4px #0002; color: #2a2522; }
+
+.notice { place-self: center start; margin-inline: 0.75rem; padding: 0.1rem 0.6rem; border-radius: 1rem; background: #fffb; font-size: 0.8rem; }
+.notice.failed { background: #a8301f; color: white; font-weight: 600; }
+
+/* A course begins at the starting line, and a toy is placed by its nose. */
+.course { position: relative; display: grid; margin-inline: calc(var(--toy-width) + 0.4rem) 1.2rem; }
+.floor .course { box-shadow: -2px 0 #fff; }
+.toy { position: absolute; bottom: 3px; width: var(--toy-width); translate: -100%; }
+
+.finish { position: absolute; inset-block: 0.2rem 4px; width: 2px; background: var(--lane); }
+
+.finish span {
+  position: absolute;
+  right: 0;
+  padding: 0 0.4rem;
+  border-radius: 2px;
+  background: var(--lane);
+  color: white;
+  font-size: 0.72rem;
+  font-weight: 600;
+  line-height: 1.05rem;
+  white-space: nowrap;
+}
+
+.finish.is-near span { right: auto; left: 0; }
+
+.ruler { grid-column: -2; height: 1.3rem; color: var(--muted-foreground); font-size: 0.72rem; }
+
+.ruler span {
+  position: absolute;
+  padding-top: 0.35rem;
+  background: linear-gradient(currentColor 0 0) top / 1px 0.35rem no-repeat;
+  white-space: nowrap;
+  translate: -50%;
+}
+
+@media (max-width: 46rem) {
+  .lane { --toy-width: 3rem; grid-template-columns: 1fr; }
+  .nameplate { display: flex; gap: 0.5rem; align-items: baseline; }
+  .ruler { font-size: 0.62rem; }
+}

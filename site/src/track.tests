@@ -1,0 +1,59 @@
+import test_tabs { BrowserTab, css, open_tab }
+import ./reading { enter, left_of, open_shelf }
+
+with test_tabs
+
+fn finalists(tab: BrowserTab) -> List<Text> { tab.texts(css(".nameplate > :first-child")) }
+
+test "each finalist's flag stands at its distance on the ruler" {
+  tab = open_tab("/")
+  expect tab.texts(css(".finish"))
+    == ["10.68 m in 26.8 s", "9.38 m in 17.0 s", "4.26 m in 14.3 s · wheelspin"]
+  expect tab.texts(css(".ruler span")).last() == "12 m"
+  expect left_of(tab, ".ruler span:last-child") == 100.0
+  expect left_of(tab, ".lane-1 .finish").is_near(89.0, 0.1)
+  expect left_of(tab, ".lane-3 .finish").is_near(35.5, 0.1)
+}
+
+test "a motor is entered and withdrawn, and the others keep their lanes" {
+  tab = open_tab("/")
+  tab.click("Withdraw Carp 15")
+  expect tab.texts("Race Firefly 6") == ["Lane 3"]
+  tab.click("Race Carp 23")
+  tab.reload()
+  expect finalists(tab) == ["Gecko 11", "Carp 23", "Firefly 6"]
+  expect tab.texts(css(".ruler span")).last() == "20 m"
+  tab.click("Race Carp 23")
+  expect finalists(tab) == ["Gecko 11", "Firefly 6"]
+}
+
+test "a full track offers a swap, which drops nobody if a lane has come free since" {
+  tab = open_tab("/")
+  tab.click("Race Carp 23")
+  tab.click("Race Hare 10")
+  tab.click("Replace Carp 23")
+  expect finalists(tab) == ["Gecko 11", "Carp 15", "Firefly 6", "Hare 10"]
+  tab.click("Race Flea 5")
+  tab.click("Withdraw Gecko 11")
+  tab.click("Replace Hare 10")
+  expect finalists(tab) == ["Flea 5", "Carp 15", "Firefly 6", "Hare 10"]
+}
+
+test "a finalist says so when it's filtered out, stalls or no longer mounts" {
+  tab = open_tab("/")
+  tab.type("Most price", "300")
+  expect tab.texts(css(".nameplate small"))
+    == ["¥2.22 per toy", "Outside your filters", "¥1.45 per toy"]
+  tab.click("Shaggy rug")
+  enter(tab, "Width", "16")
+  expect tab.texts(css(".lane-1 .notice")) == ["Stalled"]
+  expect tab.texts(css(".lane-2 .notice")) == ["Won't mount: too big"]
+  expect tab.count(css(".lane-1 .runner")) == 1 and tab.count(css(".lane-2 .runner")) == 0
+}
+
+test "a motor that won't mount can't be entered" {
+  tab = open_tab("/")
+  expect tab.count(css("tbody [aria-pressed]")) == 23
+  open_shelf(tab, "refused")
+  expect tab.count(css("tbody [aria-pressed]")) == 0
+}
