@@ -1,4 +1,4 @@
-// The finalists' runs.
+// The finalists' runs, and the clock that they all share.
 import ./project
 import ./ruler { Ruler }
 import ./run { Run, estimate }
@@ -14,10 +14,49 @@ live farthest = @runs.map(run => run.end().meters).max() else 0.0
 
 pub live ruler = Ruler(max(@farthest, 1.0), 8)
 
+pub live duration = @runs.map(run => run.end().seconds).max() else 0.0
+pub live beat = max(Ruler(@duration, 60).step, 1.0)  // The seconds between the dots on the track.
+pub live is_over = @seconds >= @duration
+
+pub var seconds = 0.0
+pub var is_playing = false
+pub var pace = 3
+
 fn entrant(name: Str) -> Entrant? {
   trial = try project.trial_of(name)
   Entrant {
     trial,
     run: if trial.outcome is :mounted(_) { estimate(trial.motor, project.toy) } else { none },
   }
+}
+
+pub fn play_or_pause() {
+  if @is_over { @seconds = 0.0 }
+  @is_playing = not @is_playing
+}
+
+pub fn pause_at(time: F64) { (@seconds, @is_playing) = (min(time, @duration), false) }
+
+pub fn set_pace(chosen: Int) { @pace = chosen }
+
+task advance {
+  run while @is_playing
+
+  var last_frame = await Window.next_frame()
+  while not @is_over {
+    frame = await Window.next_frame()
+
+    // A hidden tab gets no frames, and the race shouldn't be over when it's shown again.
+    elapsed = min(frame - last_frame, 250.0) / 1000.0
+    last_frame = frame
+    @seconds = min(@seconds + elapsed * F64(@pace), @duration)
+  }
+
+  @is_playing = false
+}
+
+task return_to_start {
+  restart on project.toy, project.lineup
+
+  pause_at(0.0)
 }

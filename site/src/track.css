@@ -43,6 +43,13 @@
 
 .finish.is-near span { right: auto; left: 0; }
 
+.trail { position: absolute; bottom: 0; height: 4px; background: var(--lane); }
+.footprint { position: absolute; bottom: 7px; width: 4px; height: 4px; border-radius: 50%; background: var(--lane); translate: -50%; }
+
+.gauges { display: flex; gap: 0.4rem; align-items: center; font-variant-numeric: tabular-nums; }
+.gauges progress { width: 3.2rem; height: 0.35rem; }
+
+.key { align-self: end; font-size: 0.72rem; }
 .ruler { grid-column: -2; height: 1.3rem; color: var(--muted-foreground); font-size: 0.72rem; }
 
 .ruler span {
@@ -56,5 +63,6 @@
 @media (max-width: 46rem) {
   .lane { --toy-width: 3rem; grid-template-columns: 1fr; }
   .nameplate { display: flex; gap: 0.5rem; align-items: baseline; }
+  .key { order: 1; }
   .ruler { font-size: 0.62rem; }
 }

@@ -1,14 +1,15 @@
-// The track, where the finalists stand side by side.
+// The track, where the finalists run side by side.
 import icons { Icon }
+import ./controls { Controls }
 import ./project
 import ./race { Entrant }
-import ./run { Run }
+import ./run { Run, Sample }
 import ./runner { Runner }
-import ./trial { Trial }
+import ./trial { Trial, to_meters }
 import ./words
 
 pub view Track() {
-  <div class="title-bar"><h2>"The finalists"</h2></div>
+  <div class="title-bar"><h2>"The finalists"</h2><Controls/></div>
   <ol class="track">
     for at, lane in race.lanes key at {
       <li class="lane lane-{at + 1}">
@@ -29,6 +30,7 @@ pub view Track() {
     }
   </ol>
   <div class="lane" aria-hidden="true">
+    <small class="key muted">"A dot for every {race.beat} s"</small>
     <div class="course ruler">
       for at, mark in race.ruler.marks() key at {
         <span style.left="{percent(mark)}%">"{mark} m"</span>
@@ -50,18 +52,39 @@ view Nameplate(entrant: Entrant) {
     } else {
       <small class="muted">"{words.money(trial.per_toy)} per toy"</small>
     }
+    if entrant.run is some(run) { <Gauges name={name} now={run.at(race.seconds)}/> }
   </div>
   <button class="ghost icon small" aria-label="Withdraw {name}" on.click={project.withdraw(name)}>
     <Icon name={icons.x}/>
   </button>
 }
 
+view Gauges(name: Str, now: Sample) {
+  <small class="gauges">
+    <progress
+      aria-label="Spring left in {name}"
+      title="Spring left"
+      value={1.0 - now.unwound}
+    ></progress>
+    <span class="odometer">"{to_meters(now.meters)} m"</span>
+  </small>
+}
+
+// The dots are evenly spaced in time, so they bunch up as the spring fades.
+view Footprints(run: Run) {
+  for at in 1..=(run.end().seconds / race.beat).to_int_clamped(low: 0) {
+    <i class="footprint" style.left="{percent(run.at(F64(at) * race.beat).meters)}%"></i>
+  }
+}
+
 view Course(trial: Trial, run: Run) {
-  live now = run.at(0.0)
+  live now = run.at(race.seconds)
   live finish = percent(run.end().meters)
 
   <div class="course">
     if trial.outcome.moves() {
+      <Footprints run={run}/>
+      <div class="trail" style.width="{percent(@now.meters)}%"></div>
       <div class="finish" class.is-near={@finish < 45.0} style.left="{@finish}%">
         <span>
           "{trial.meters} m in {trial.seconds} s"

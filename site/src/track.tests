@@ -42,7 +42,7 @@ test "a full track offers a swap, which drops nobody if a lane has come free sin
 test "a finalist says so when it's filtered out, stalls or no longer mounts" {
   tab = open_tab("/")
   tab.type("Most price", "300")
-  expect tab.texts(css(".nameplate small"))
+  expect tab.texts(css(".nameplate > :nth-child(2)"))
     == ["¥2.22 per toy", "Outside your filters", "¥1.45 per toy"]
   tab.click("Shaggy rug")
   enter(tab, "Width", "16")
