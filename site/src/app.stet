@@ -2,6 +2,7 @@
 import widgets/toasts
 import ./filters { Filters }
 import ./project
+import ./sheet { Sheet }
 import ./shelves { Shelves }
 import ./toy_form { ToyForm }
 import ./track { Track }
@@ -21,5 +22,6 @@ view Page() {
       <Shelves/>
     </section>
   </main>
+  <Sheet/>
   <toasts.ToastList/>
 }

@@ -6,7 +6,9 @@ import ./catalog
 import ./finalists { FinalistButton }
 import ./pricing { Yuan }
 import ./project
-import ./trial { Meters, Outcome, Seconds, Trial }
+import ./sheet { SheetLink }
+import ./trial { Meters, Seconds, Trial }
+import ./verdict { Verdict }
 import ./wishes { Shelf }
 import ./words
 
@@ -109,7 +111,7 @@ view Cell(trial: Trial, field: Str) {
   <div class="cell" data-figure={field}>
     match field {
       "name" => {
-        <b>{trial.motor.name}</b>
+        <SheetLink name={trial.motor.name}/>
         <small>{mounting_text(trial)}</small>
       }
       "verdict" => <Verdict outcome={trial.outcome}/>
@@ -142,15 +144,4 @@ fn mounting_text(trial: Trial) -> Text {
   casing = trial.motor.casing
   if trial.outcome is :refused(_) { return words.size(casing.block) }
   "{words.posture(trial.orientation)} · key {words.place(trial.orientation.side_of(casing.key_face))}"
-}
-
-pub view Verdict(outcome: Outcome) {
-  <span
-    class="badge"
-    class.success={outcome is :mounted(:clean)}
-    class.warning={outcome is :mounted(:wheelspin)}
-    class.danger={outcome is :mounted(:stalled | :stuck)}
-  >
-    {outcome.label()}
-  </span>
 }

@@ -5,6 +5,7 @@ import ./project
 import ./race { Entrant }
 import ./run { Run, Sample }
 import ./runner { Runner }
+import ./sheet { SheetLink }
 import ./trial { Trial, to_meters }
 import ./words
 
@@ -46,7 +47,7 @@ view Nameplate(entrant: Entrant) {
   name = trial.motor.name
 
   <div class="nameplate">
-    <b>{name}</b>
+    <SheetLink name={name}/>
     if project.wishes.shelf_of(trial) == :filtered {
       <small class="warning">"Outside your filters"</small>
     } else {

@@ -1,0 +1,55 @@
+// The part of a motor's sheet that shows each way it was tried.
+import icons { Icon }
+import ./blueprint { Blueprint }
+import ./drafting { is_key_behind_wheel }
+import ./geometry { Orientation, orientations }
+import ./motor { Casing }
+import ./mounting { fault_of }
+import ./toy { Toy }
+import ./words
+
+pub view Fitting(casing: Casing, best: Orientation, toy: Toy) {
+  var picked: Orientation? = none
+  live shown = @picked else best
+
+  <section class="stack">
+    <h3>"How it mounts"</h3>
+    <Blueprint casing={casing} orientation={@shown} toy={toy}/>
+    <p class="fit" role="status">{explain(casing, @shown, toy)}</p>
+    <div class="ways" role="group" aria-label="Orientations">
+      for at, way in orientations() key at {
+        fault = fault_of(casing, way, toy)
+        if fault == :axle_not_across { continue }
+        <button
+          class="plain way"
+          class.works={fault is none}
+          aria-pressed={way == @shown}
+          on.click={@picked = way}
+        >
+          <Icon name={if fault is none { icons.check } else { icons.x }}/>
+          <span><b>{words.posture(way)}</b><small>{fault?.label else "Works"}</small></span>
+        </button>
+      }
+    </div>
+    <small class="muted">
+      "“Turned” swaps the motor's left and right. In its other 16 orientations, the axle doesn't point at the wheels."
+    </small>
+  </section>
+}
+
+fn explain(casing: Casing, way: Orientation, toy: Toy) -> Text {
+  (room, cavity) = (words.size(way.turn(casing.block)), words.size(toy.cavity))
+  key = words.place(way.side_of(casing.key_face))
+  match fault_of(casing, way, toy) {
+    none if is_key_behind_wheel(casing, way, toy) => "It takes {room} of your {cavity}. The key is {key}, behind the wheel, so plan a removable key and a hole for it."
+    none => "It takes {room} of your {cavity}. The key is {key}."
+    some(:axle_not_across) => "This way, the axle doesn't point at the wheels."
+    some(:backward) => "This way, the axle would drive the toy backward."
+    some(:too_big) => "This way, it needs {room}, and your cavity is {cavity}."
+    some(:key_blocked) => "This way, the key would be {key}, where it isn't allowed."
+    some(:scrapes) => {
+      least = casing.reach(way.face_at(:bottom)) * 2
+      "This way, the casing would scrape the floor. It needs wheels larger than {words.mm(least)} mm."
+    }
+  }
+}

@@ -1,0 +1,42 @@
+// A dialog with all that's known about one motor.
+import icons { Icon }
+import widgets/dialog
+import ./finalists { FinalistButton }
+import ./fitting { Fitting }
+import ./motor { Motor }
+import ./project
+import ./verdict { Verdict }
+import ./words
+
+var open_name: Text? = none
+
+pub fn open(name: Str) { @open_name = name }
+
+pub view SheetLink(name: Str) {
+  <button class="link motor-name" aria-label="About {name}" on.click={open(name)}>{name}</button>
+}
+
+pub view Sheet() {
+  name = @open_name else return
+  trial = project.trial_of(name) else return
+
+  <dialog.Dialog class="motor-sheet" aria-label={name} on.close={@open_name = none}>
+    <div class="title-bar">
+      <div class="row"><h2>{name}</h2><Verdict outcome={trial.outcome}/></div>
+      <FinalistButton trial={trial}/>
+      <button class="ghost icon" aria-label="Close" autofocus on.click={@open_name = none}>
+        <Icon name={icons.x}/>
+      </button>
+    </div>
+    <p class="figures muted">{figures(trial.motor)}</p>
+    <div class="parts">
+      <Fitting casing={trial.motor.casing} best={trial.orientation} toy={project.toy}/>
+    </div>
+  </dialog.Dialog>
+}
+
+fn figures(motor: Motor) -> Text {
+  works = motor.works
+  "{words.size(motor.casing.block)} · {motor.weight} g · {works.turns} turns at up to {works.key_torque} mN·m"
+    + " · geared 1:{works.ratio} · {works.free_rpm} rpm unloaded"
+}
