@@ -1,6 +1,7 @@
 // A dialog with all that's known about one motor.
 import icons { Icon }
 import widgets/dialog
+import ./fading { Fading }
 import ./finalists { FinalistButton }
 import ./fitting { Fitting }
 import ./motor { Motor }
@@ -31,6 +32,7 @@ pub view Sheet() {
     <p class="figures muted">{figures(trial.motor)}</p>
     <div class="parts">
       <Fitting casing={trial.motor.casing} best={trial.orientation} toy={project.toy}/>
+      <Fading trial={trial} toy={project.toy}/>
     </div>
   </dialog.Dialog>
 }

@@ -1,0 +1,34 @@
+import test_tabs { css, open_tab }
+import ./reading { enter, open_shelf }
+
+with test_tabs
+
+test "the chart draws the spring and each threshold at its torque" {
+  tab = open_tab("/")
+  tab.click("About Hare 10")
+  expect tab.texts(css(".legend dd")) == ["2.880", "2.877", "0.714", "0.549"]
+  expect tab.texts(css(".story"))
+    == ["Its wheels spin for an instant. It goes 8.81 m in 27.7 s, and uses the whole spring."]
+
+  // The chart's 130 units are 3 mN·m, and this spring fades to a quarter.
+  expect tab.attribute(css("path.spring"), "d") == "M0 5.2L400 98.8"
+  expect tab.attribute(css("path[data-threshold=start]"), "d") == "M0 99.1h400"
+}
+
+test "a run that fades out says how much of the wind is left" {
+  tab = open_tab("/")
+  tab.click("About Minnow 13")
+
+  // It goes 5.68 m, and its whole spring would roll the wheels 10.29 m.
+  expect tab.has_text(css(".story"), "with 45% of the wind left")
+}
+
+test "a stall and a spin in place get different advice" {
+  (name, advice) = each(("Flea 10", "Try less weight"), ("Sparrow 5", "Try larger wheels"))
+  tab = open_tab("/")
+  tab.click("Shaggy rug")
+  enter(tab, "Wheel diameter, mm", "10")
+  open_shelf(tab, "still")
+  tab.click("About {name}")
+  expect tab.has_text(css(".story"), advice)
+}
