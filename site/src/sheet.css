@@ -13,3 +13,5 @@ h2 { font-size: 1.5rem; }
   margin-top: 1rem;
   font-size: 0.9rem;
 }
+
+.results { display: grid; gap: 1.25rem; }

@@ -1,6 +1,7 @@
 // A dialog with all that's known about one motor.
 import icons { Icon }
 import widgets/dialog
+import ./costing { Costing }
 import ./fading { Fading }
 import ./finalists { FinalistButton }
 import ./fitting { Fitting }
@@ -32,7 +33,10 @@ pub view Sheet() {
     <p class="figures muted">{figures(trial.motor)}</p>
     <div class="parts">
       <Fitting casing={trial.motor.casing} best={trial.orientation} toy={project.toy}/>
-      <Fading trial={trial} toy={project.toy}/>
+      <div class="results">
+        <Fading trial={trial} toy={project.toy}/>
+        <Costing prices={trial.motor.prices} toys={project.toys}/>
+      </div>
     </div>
   </dialog.Dialog>
 }
