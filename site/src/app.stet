@@ -1,11 +1,13 @@
 // A catalog of spring motors, sorted by what each one would do inside the designer's own toy.
 import widgets/toasts
+import widgets/tooltips
 import ./filters { Filters }
 import ./project
 import ./sheet { Sheet }
 import ./shelves { Shelves }
 import ./toy_form { ToyForm }
 import ./track { Track }
+import ./tray { Tray }
 
 view Page() {
   <header class="masthead">
@@ -13,6 +15,7 @@ view Page() {
       <h1>"Motors for a Windup Toy"</h1>
       <p>"Describe your toy, and see what sixty made-up clockwork motors would do inside it."</p>
     </hgroup>
+    <Tray/>
   </header>
   <main class="bench">
     <div class="panel sidebar"><ToyForm toy={project.toy}/></div>
@@ -24,4 +27,5 @@ view Page() {
   </main>
   <Sheet/>
   <toasts.ToastList/>
+  <tooltips.Tooltips/>
 }
