@@ -2,6 +2,7 @@
 import widgets/toasts
 import widgets/tooltips
 import ./filters { Filters }
+import ./method { Method }
 import ./project
 import ./sheet { Sheet }
 import ./shelves { Shelves }
@@ -23,6 +24,7 @@ view Page() {
     <section class="panel" aria-label="Catalog">
       <Filters/>
       <Shelves/>
+      <Method/>
     </section>
   </main>
   <Sheet/>

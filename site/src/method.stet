@@ -1,0 +1,34 @@
+// Says how the estimates are made, so that the designer knows how far to trust them.
+import ./launch { breakaway_percent, driven_percent, efficiency_percent }
+
+pub view Method() {
+  <details>
+    <summary>"How these estimates are made"</summary>
+    <ul>
+      <li>
+        <b>"Mounting. "</b>
+        "Each motor is tried in all 24 square orientations. One works if it drives forward, fits "
+        "the cavity, has its key on an allowed side and clears the floor. An exact fit counts, so "
+        "take your own tolerance off the cavity."
+      </li>
+      <li>
+        <b>"Starting. "</b>
+        "The gears pass on {efficiency_percent}% of the spring's torque. Starting takes "
+        "{breakaway_percent - 100}% more than rolling, and a motor with less than that stalls. The "
+        "driven wheels carry {driven_percent}% of the weight, and spin if the torque beats their grip."
+      </li>
+      <li>
+        <b>"Running. "</b>
+        "The torque fades evenly as the spring unwinds, and a governor holds the speed down. The "
+        "toy stops when it's too weak to roll on, or coasts once the spring has run out."
+      </li>
+      <li><b>"Winding effort "</b>"is the torque that the last turn of the key takes."</li>
+      <li>
+        <b>"Price per toy "</b>
+        "is the whole order shared among your toys and rounded up to the fen, so it includes any "
+        "spare motors that a minimum order adds."
+      </li>
+      <li>"The motors and the floors are made up. Try a real sample before you cut a mold."</li>
+    </ul>
+  </details>
+}
