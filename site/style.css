@@ -7,7 +7,7 @@
   --paper: light-dark(#f3ecdf, #151412);
   --enamel: #143c44;
   --brass: #e6b450;
-  --go: light-dark(#2a8a5f, #58c795);
+  --go: light-dark(#1f7a52, #58c795);
   --stop: light-dark(#c8402e, #f2806e);
   --gutter: max(1rem, (100vw - 88rem) / 2);
 }

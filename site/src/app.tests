@@ -86,3 +86,39 @@ test "an example that replaces the designer's own toy can be undone" {
   tab.click("Undo")
   expect tab.value("Length") == "20.0" and shelf_counts(tab) == "9 0 6 45"
 }
+
+test "a save that can't be read gives way to the duckling" {
+  tab = open_tab("/")
+  tab.store(:local, "project", `{"toy": 7}`)
+  tab.reload()
+  expect shelf_counts(tab) == "23 0 7 30"
+}
+
+test "the page and a motor's sheet fit a phone" {
+  set_time_limit(120s)
+  tab = open_tab("/")
+  tab.resize(360, 740)
+  expect not tab.overflows_horizontally(css("html"))
+  expect not tab.overflows_horizontally(css("[role=tablist]"))
+  tab.click("About Sparrow 18")
+  expect not tab.overflows_horizontally(css("dialog"))
+}
+
+test "no column of the table is cut off on a tablet or a small laptop" {
+  set_time_limit(120s)
+  tab = open_tab("/")
+  for shelf in ["offered", "refused"] {
+    open_shelf(tab, shelf)
+    for width in [800, 1140] {
+      tab.resize(width, 800)
+      expect not tab.overflows_horizontally(css(".motors"))
+    }
+  }
+}
+
+test "random use never breaks the page" {
+  set_time_limit(120s)
+  tab = open_tab("/")
+  tab.set_frame_rate(4)
+  tab.run_random_steps(150)
+}

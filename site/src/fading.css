@@ -10,6 +10,6 @@ path { fill: none; stroke: var(--line); stroke-width: 1.5; }
 [data-threshold="roll"] { --line: var(--muted-foreground); --dashes: dotted; stroke-dasharray: 2 3; }
 
 .legend { display: grid; grid-template-columns: repeat(4, 1fr); gap: 0.6rem; margin: 0; }
-.legend div { display: block; padding-top: 0.2rem; border-top: 3px var(--dashes, solid) var(--line); }
+.legend div { display: grid; grid-template-columns: 1fr; gap: 0; align-content: space-between; padding-top: 0.2rem; border-top: 3px var(--dashes, solid) var(--line); }
 dt { color: var(--muted-foreground); font-size: 0.75rem; }
 dd { margin: 0; font-weight: 600; }

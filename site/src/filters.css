@@ -7,7 +7,7 @@ output { display: block; color: var(--muted-foreground); font-size: 0.8rem; whit
 
 /* The margins line the bars up with the inner edges of the slider's thumbs. */
 .histogram { display: block; width: calc(100% - 32px); height: 1.7rem; margin: 0.1rem 16px -0.4rem; }
-.moving { fill: var(--border); }
+.moving { fill: var(--muted-foreground); opacity: 0.35; }
 .passing { fill: var(--go); }
 
 @media (max-width: 46rem) {

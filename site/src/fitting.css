@@ -5,6 +5,7 @@
   display: flex;
   gap: 0.5rem;
   align-items: center;
+  justify-content: start;
   padding: 0.35rem 0.6rem;
   border: 1px solid var(--border);
   border-radius: 0.5rem;
@@ -12,6 +13,7 @@
   font-size: 0.85rem;
   line-height: 1.25;
   text-align: start;
+  white-space: normal;
 }
 
 .way b { display: block; color: var(--foreground); font-weight: 500; }

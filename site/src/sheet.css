@@ -5,7 +5,6 @@ h2 { font-size: 1.5rem; }
 .figures { margin: 0.2rem 0 0; font-size: 0.85rem; }
 
 .parts {
-  --gap: 0.6rem;
   display: grid;
   grid-template-columns: repeat(auto-fit, minmax(min(100%, 22rem), 1fr));
   gap: 1.25rem 2rem;
@@ -15,3 +14,5 @@ h2 { font-size: 1.5rem; }
 }
 
 .results { display: grid; gap: 1.25rem; }
+.parts :global(.stack) { gap: 0.6rem; }
+.parts :global(h3) { font: 700 1.05rem var(--font-heading); }

@@ -12,3 +12,17 @@
 .cell b { font-weight: 500; }
 .cell small { display: block; font-size: 0.75rem; font-weight: 400; }
 .cell small:not(.warning) { color: var(--muted-foreground); }
+
+/* Eight columns only fit beside the form if their notes can wrap. */
+.cell small, .cell :global(.badge) { height: auto; white-space: normal; }
+
+@media (min-width: 46rem) {
+  .motors :global(:is(th, td)) { min-width: 0; }
+  .motors :global(:is(th, td):not(:first-child, :last-child)) { padding-inline: 0.4rem; }
+  .motors :global(:is(th, td):last-child) { width: 7rem; padding-inline-start: 1rem; }
+}
+
+@media (max-width: 46rem) {
+  .shelves { justify-content: space-between; gap: 0; }
+  .shelves :global([role="tab"]) { flex-direction: column; gap: 0.15rem; height: auto; padding: 0.4rem 0; font-size: 0.8rem; }
+}

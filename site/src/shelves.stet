@@ -80,6 +80,7 @@ pub view Shelves() {
 
   <tabs.Tabs
     id="shelves"
+    class="shelves"
     aria-label="Shelves"
     items={Shelf.all}
     selected={@open}
@@ -91,7 +92,12 @@ pub view Shelves() {
     }
   </tabs.Tabs>
   <tabs.Panel id="shelves">
-    <data_table.Table table={@table} label="Motors" empty={empty_text(@open)} class="motors">
+    <data_table.Table
+      table={@table}
+      label="Motors"
+      empty={empty_text(@open)}
+      class="motors in-pane"
+    >
       view cell(row, field) {
         trial = project.trials[row.at]
         if field == "finalist" {

@@ -30,7 +30,7 @@
 
 .finish span {
   position: absolute;
-  right: 0;
+  left: 1px;
   padding: 0 0.4rem;
   border-radius: 2px;
   background: var(--lane);
@@ -40,8 +40,6 @@
   line-height: 1.05rem;
   white-space: nowrap;
 }
-
-.finish.is-near span { right: auto; left: 0; }
 
 .trail { position: absolute; bottom: 0; height: 4px; background: var(--lane); }
 .footprint { position: absolute; bottom: 7px; width: 4px; height: 4px; border-radius: 50%; background: var(--lane); translate: -50%; }
@@ -62,7 +60,7 @@
 
 @media (max-width: 46rem) {
   .lane { --toy-width: 3rem; grid-template-columns: 1fr; }
-  .nameplate { display: flex; gap: 0.5rem; align-items: baseline; }
+  .nameplate { display: flex; flex-wrap: wrap; gap: 0 0.5rem; align-items: baseline; }
   .key { order: 1; }
   .ruler { font-size: 0.62rem; }
 }

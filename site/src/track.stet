@@ -86,8 +86,9 @@ view Course(trial: Trial, run: Run) {
     if trial.outcome.moves() {
       <Footprints run={run}/>
       <div class="trail" style.width="{percent(@now.meters)}%"></div>
-      <div class="finish" class.is-near={@finish < 45.0} style.left="{@finish}%">
-        <span>
+      <div class="finish" style.left="{@finish}%">
+        // The sign slides along its post, so that it never sticks out past either end.
+        <span style.translate="{-@finish}%">
           "{trial.meters} m in {trial.seconds} s"
           if trial.outcome is :mounted(:wheelspin) { " · wheelspin" }
         </span>
