@@ -14,7 +14,7 @@
 .cell small:not(.warning) { color: var(--muted-foreground); }
 
 /* Eight columns only fit beside the form if their notes can wrap. */
-.cell small, .cell :global(.badge) { height: auto; white-space: normal; }
+.cell small:not(.warning), .cell :global(.badge:not(.success)) { height: auto; white-space: normal; }
 
 @media (min-width: 46rem) {
   .motors :global(:is(th, td)) { min-width: 0; }

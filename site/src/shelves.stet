@@ -92,12 +92,7 @@ pub view Shelves() {
     }
   </tabs.Tabs>
   <tabs.Panel id="shelves">
-    <data_table.Table
-      table={@table}
-      label="Motors"
-      empty={empty_text(@open)}
-      class="motors in-pane"
-    >
+    <data_table.Table table={@table} label="Motors" empty={empty_text(@open)} class="motors">
       view cell(row, field) {
         trial = project.trials[row.at]
         if field == "finalist" {
