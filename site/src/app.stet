@@ -19,7 +19,7 @@ view Page() {
     <Tray/>
   </header>
   <main class="bench">
-    <div class="panel sidebar"><ToyForm toy={project.toy}/></div>
+    <div class="panel sidebar"><ToyForm toy={project.toy} toys={project.toys}/></div>
     <section class="panel" aria-label="Track"><Track/></section>
     <section class="panel" aria-label="Catalog">
       <Filters/>

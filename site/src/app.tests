@@ -77,6 +77,31 @@ test "an entry that isn't a size changes nothing, and doesn't stay in its field"
   expect shelf_counts(tab) == "23 0 7 30" and tab.value("Width") == "18.0"
 }
 
+test "a number that's out of range is refused with its limits, and the limits are accepted" {
+  set_time_limit(120s)
+  (label, least, most, beyond, reason) = each(
+    ("Height", "1.0", "300.0", "300.1", "from 1 to 300 mm"),
+    ("Weight without motor, g", "1.0", "2000.0", "2000.1", "from 1 to 2,000 g"),
+    ("Wheel diameter, mm", "5.0", "200.0", "4.9", "from 5 to 200 mm"),
+    ("Toys to make", "1", "1000000", "0", "from 1 to 1,000,000"),
+  )
+  tab = open_tab("/")
+  for limit in [least, most] { enter(tab, label, limit) }
+  tab.press("tab")
+  tab.type(label, beyond)
+  expect tab.screen().contains(reason)
+  tab.press("tab")
+  expect not tab.screen().contains(reason) and tab.value(label) == most
+}
+
+test "a number counts as it's typed, and is taken back if it grows too large" {
+  tab = open_tab("/")
+  tab.type("Weight without motor, g", "150")
+  expect shelf_counts(tab) == "9 0 21 30"
+  for key in ["0", "0", "tab"] { tab.press(key) }
+  expect tab.value("Weight without motor, g") == "48.0" and shelf_counts(tab) == "23 0 7 30"
+}
+
 test "an example that replaces the designer's own toy can be undone" {
   tab = open_tab("/")
   enter(tab, "Length", "20")

@@ -1,7 +1,7 @@
 // Boxes, and the 24 ways to turn one inside another.
 
 pub type Mm = Decimal(1)
-pub type Length = Mm where 1.0 <= it <= 300.0, "Enter from 1 to 300 mm."
+pub type Length = Mm where 1.0 <= it <= 300.0
 
 pub type Axis = along | across | upright
 

@@ -2,7 +2,7 @@
 
 pub type Yuan = Decimal(2)
 pub type UnitPrice = Yuan where 0.01 <= it <= 1000.00
-pub type Quantity = Int where 1 <= it <= 1_000_000, "Enter a whole number from 1 to 1,000,000."
+pub type Quantity = Int where 1 <= it <= 1_000_000
 
 // An order of at least `from` motors pays `each` for every one of them.
 pub data Break { from: Quantity, each: UnitPrice }

@@ -2,8 +2,8 @@
 import ./geometry { Block, Mm, Side }
 
 pub type Grams = Decimal(1)
-pub type Weight = Grams where 1.0 <= it <= 2000.0, "Enter from 1 to 2,000 g."
-pub type Diameter = Mm where 5.0 <= it <= 200.0, "Enter from 5 to 200 mm."
+pub type Weight = Grams where 1.0 <= it <= 2000.0
+pub type Diameter = Mm where 5.0 <= it <= 200.0
 
 // These are plausible figures for rubber tires, and weren't measured. `grip` is the coefficient of
 // friction, in percent. `sink` is how far ahead of the axle the floor pushes back on a rolling

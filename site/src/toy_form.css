@@ -9,6 +9,11 @@ input[inputmode] { width: 100%; min-width: 0; text-align: end; font-variant-nume
 .cavity input { font-size: 0.9rem; }
 input:invalid { border-color: var(--stop); outline-color: var(--stop); }
 
+/* The limits float over the form while an entry is wrong, so that nothing moves when they go. */
+fieldset, .dial { position: relative; }
+.limits { position: absolute; top: 100%; right: 0; z-index: 1; display: none; margin-top: 0.25rem; padding: 0.2rem 0.6rem; border-radius: 0.4rem; background: #a8301f; color: white; }
+:is(fieldset, .dial):has([inputmode]:invalid) .limits { display: block; }
+
 .cavity { display: grid; grid-template-columns: repeat(3, 1fr); gap: 0.4rem; }
 .cavity label { gap: 0.15rem; color: var(--muted-foreground); font-size: 0.75rem; font-weight: 400; }
 

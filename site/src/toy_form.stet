@@ -1,61 +1,66 @@
 // The panel in which the designer describes her toy.
 import widgets/toasts
 import ./examples { Example }
-import ./geometry { Block, Length }
+import ./pricing { Quantity }
 import ./project { set_toy }
 import ./toy { Floor, KeySide, Toy }
 
 const key_sides: List<KeySide> = [:left, :right, :top, :front, :rear]
 
-pub view ToyForm(toy: Toy) {
+// A number takes effect as it's typed. If it waited for the focus to leave, the table would shift
+// under the click that took the focus.
+pub view ToyForm(toy: Toy, toys: Quantity) {
+  var draft = toy
+  var draft_toys = toys
+
+  task follow_project {
+    restart on toy, toys
+
+    (@draft, @draft_toys) = (toy, toys)
+  }
+
   <section class="toy" aria-label="Your toy">
     <h2>"Your toy"</h2>
     <Examples toy={toy}/>
-    <Cavity cavity={toy.cavity} on.change={set_toy(Toy { ..project.toy, cavity: value })}/>
+    <fieldset on.input={set_toy(@draft)}>
+      <legend>"Motor cavity, mm"</legend>
+      <div class="cavity">
+        <label>"Length" <input inputmode="decimal" value={edit @draft.cavity.length}/></label>
+        <label>"Width" <input inputmode="decimal" value={edit @draft.cavity.width}/></label>
+        <label>"Height" <input inputmode="decimal" value={edit @draft.cavity.height}/></label>
+      </div>
+      <small class="limits">"Enter from 1 to 300 mm, to a tenth."</small>
+    </fieldset>
     <KeySides allowed={toy.key_sides}/>
-    <div class="dial">
+    <div class="dial" on.input={set_toy(@draft)}>
       <label for="weight">"Weight without motor, g"</label>
-      <input
-        id="weight"
-        inputmode="decimal"
-        value={toy.weight}
-        on.change={set_toy(Toy { ..project.toy, weight: value })}
-      />
+      <input id="weight" inputmode="decimal" value={edit @draft.weight}/>
+      <small class="limits">"Enter from 1 to 2,000 g, to a tenth."</small>
       <input
         type="range"
         aria-label="Adjust the weight"
         min="1"
         max="300"
-        value={toy.weight}
-        on.input={set_toy(Toy { ..project.toy, weight: value })}
+        value={edit @draft.weight}
       />
     </div>
-    <div class="dial">
+    <div class="dial" on.input={set_toy(@draft)}>
       <label for="wheel">"Wheel diameter, mm"</label>
-      <input
-        id="wheel"
-        inputmode="decimal"
-        value={toy.wheel}
-        on.change={set_toy(Toy { ..project.toy, wheel: value })}
-      />
+      <input id="wheel" inputmode="decimal" value={edit @draft.wheel}/>
+      <small class="limits">"Enter from 5 to 200 mm, to a tenth."</small>
       <input
         type="range"
         aria-label="Adjust the wheels"
         min="5"
         max="80"
-        value={toy.wheel}
-        on.input={set_toy(Toy { ..project.toy, wheel: value })}
+        value={edit @draft.wheel}
       />
     </div>
     <Floors chosen={toy.floor}/>
-    <div class="dial">
+    <div class="dial" on.input={project.set_toys(@draft_toys)}>
       <label for="toys">"Toys to make"</label>
-      <input
-        id="toys"
-        inputmode="numeric"
-        value={project.toys}
-        on.change={project.set_toys(value)}
-      />
+      <input id="toys" inputmode="numeric" value={edit @draft_toys}/>
+      <small class="limits">"Enter a whole number from 1 to 1,000,000."</small>
     </div>
   </section>
 }
@@ -80,33 +85,6 @@ view Examples(toy: Toy) {
       </button>
     }
   </div>
-}
-
-view Cavity(cavity: Block, on.change: Block) {
-  <fieldset>
-    <legend>"Motor cavity, mm"</legend>
-    <div class="cavity">
-      <LengthField
-        label="Length"
-        length={cavity.length}
-        on.change={on.change(Block { ..cavity, length: value })}
-      />
-      <LengthField
-        label="Width"
-        length={cavity.width}
-        on.change={on.change(Block { ..cavity, width: value })}
-      />
-      <LengthField
-        label="Height"
-        length={cavity.height}
-        on.change={on.change(Block { ..cavity, height: value })}
-      />
-    </div>
-  </fieldset>
-}
-
-view LengthField(label: Str, length: Length, on.change: Length) {
-  <label>{label} <input inputmode="decimal" value={length} on.change={on.change(value)}/></label>
 }
 
 fn allow_key(side: KeySide, is_allowed: Bool) {
