@@ -110,6 +110,13 @@ test "an example that replaces the designer's own toy can be undone" {
   tab.click("Robot")
   tab.click("Undo")
   expect tab.value("Length") == "20.0" and shelf_counts(tab) == "9 0 6 45"
+  expect tab.is_visible("Withdraw Firefly 6")
+}
+
+test "each example comes with three finalists that run" {
+  tab = open_tab("/")
+  tab.click(each("Beetle", "Duckling", "Robot", "Truck"))
+  expect tab.count(css(".finish")) == 3
 }
 
 test "a save that can't be read gives way to the duckling" {

@@ -1,5 +1,6 @@
-// Toys to start from.
+// Toys to start from, each with finalists that suit it.
 import ./geometry { Block }
+import ./lineup { Lineup }
 import ./toy { Toy }
 
 pub table Example | label: Str {
@@ -15,8 +16,8 @@ pub fn Example.toy(self) -> Toy {
       shell: :beetle,
       cavity: Block { length: 28.0, width: 14.0, height: 15.0 },
       key_sides: [:left, :right, :top],
-      weight: 12.0,
-      wheel: 14.0,
+      weight: 28.0,
+      wheel: 22.0,
       floor: :tile,
     }
     :duckling => Toy {
@@ -43,5 +44,15 @@ pub fn Example.toy(self) -> Toy {
       wheel: 44.0,
       floor: :mat,
     }
+  }
+}
+
+// One lane is left free for the designer's own first pick.
+pub fn Example.lineup(self) -> Lineup {
+  match self {
+    :beetle => Lineup { lanes: ["Flea 13", "Sparrow 22", "Minnow 9", none] }
+    :duckling => Lineup { lanes: ["Gecko 11", "Carp 15", "Firefly 6", none] }
+    :robot => Lineup { lanes: ["Gecko 11", "Carp 11", "Magpie 14", none] }
+    :truck => Lineup { lanes: ["Hare 13", "Ox 7", "Carp 6", none] }
   }
 }

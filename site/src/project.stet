@@ -13,7 +13,7 @@ data Saved {
   toy: Toy,
   toys: Quantity = 2000,
   wishes: Wishes = Wishes {},
-  lineup: Lineup = Lineup { lanes: ["Gecko 11", "Carp 15", "Firefly 6", none] },
+  lineup: Lineup = Example.duckling.lineup(),
 }
 
 Saved is Json
@@ -29,6 +29,10 @@ pub live trials = catalog.motors.map(motor => try_motor(motor, @toy, @toys))
 pub fn trial_of(name: Str) -> Trial? { @trials.first_where(trial => trial.motor.name == name) }
 
 pub fn set_toy(changed: Toy) { @store.change(saved => saved.toy = changed) }
+
+pub fn set_design(new_toy: Toy, new_lineup: Lineup) {
+  @store.change(saved => saved = Saved { ..saved, toy: new_toy, lineup: new_lineup })
+}
 
 pub fn set_toys(count: Quantity) { @store.change(saved => saved.toys = count) }
 

@@ -69,11 +69,11 @@ pub view ToyForm(toy: Toy, toys: Quantity) {
 action load(example: Example) {
   overlap if running
 
-  before = project.toy
-  set_toy(example.toy())
-  if Example.all.any(other => other.toy() == before) { return }
-  if await toasts.show_with_button("The {example.name} replaced your toy.", "Undo") {
-    set_toy(before)
+  (toy, lineup) = (project.toy, project.lineup)
+  project.set_design(example.toy(), example.lineup())
+  if Example.all.any(other => other.toy() == toy and other.lineup() == lineup) { return }
+  if await toasts.show_with_button("The {example.name} replaced your toy and finalists.", "Undo") {
+    project.set_design(toy, lineup)
   }
 }
 
