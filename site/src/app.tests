@@ -11,8 +11,18 @@ test "the page opens on the duckling's matches, with the farthest first" {
   expect row_of(tab, "Hare 10")
     == "Nose up · key at the rear | Wheelspin | 8.81 m | 27.7 s"
       + " | 48 mN·m | 10 turns | ¥2.95 | ¥5,900.00 | 2,000 × ¥2.95"
-  tab.click(role(:button, "Per toy"))
-  expect names(tab)[..2] == ["Flea 5", "Cricket 6"]
+}
+
+test "each column sorts by its own figure" {
+  (heading, least) = each(
+    ("Time", ["Sparrow 5", "Firefly 6"]),
+    ("Winding", ["Flea 5", "Cricket 4"]),
+    ("Per toy", ["Flea 5", "Cricket 6"]),
+    ("Order", ["Flea 5", "Cricket 6"]),
+  )
+  tab = open_tab("/")
+  tab.click(role(:button, heading))
+  expect names(tab)[..2].join(", ") == least.join(", ")
 }
 
 test "a weak motor is marked as stalled, and a refused one says why" {

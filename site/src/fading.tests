@@ -21,6 +21,8 @@ test "a run that fades out says how much of the wind is left" {
 
   // It goes 5.68 m, and its whole spring would roll the wheels 10.29 m.
   expect tab.has_text(css(".story"), "with 45% of the wind left")
+  shaded = tab.attribute(css(".used"), "d") else panic("nothing is shaded")
+  expect shaded.contains("l220.")  // That's 55% of the chart's 400 units.
 }
 
 test "a stall and a spin in place get different advice" {

@@ -58,3 +58,12 @@ test "a refused motor opens on its nearest miss, and says what it needs" {
   expect tab.has_text(css(".fit"), "It needs wheels larger than 28 mm.")
   expect tab.count(css(".way")) == 8 and tab.count(css(".way.works")) == 0
 }
+
+test "the wheel's arrow turns the way that the orientation would drive" {
+  tab = open_tab("/")
+  tab.click("About Hare 10")
+  expect tab.attribute(css("circle.wheel"), "r") == "14"
+  expect tab.attribute(css(".spin"), "transform") == "scale(14 14)"
+  tab.click(css(".way:last-child"))
+  expect tab.attribute(css(".spin"), "transform") == "scale(-14 14)"
+}
