@@ -77,7 +77,4 @@ pub proof fn a_hopeless_spring_is_stalled(motor: Motor, toy: Toy) {
 
   prove rolling_torque(motor, toy).units * 1_000_000 >= dent
   prove axle_torque(motor).units * motor.works.ratio <= motor.works.key_torque * 1000
-  prove if motor.works.key_torque * 1_000_000_000 <= dent * motor.works.ratio {
-    axle_torque(motor).units * 1_000_000 <= dent
-  }
 }

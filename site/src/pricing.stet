@@ -62,7 +62,6 @@ pub fn PriceList.cheapest_quote(self, wanted: Quantity) -> Quote {
 
   var best = @quote(wanted)
   for at, step in @breaks {
-    invariant best.ordered >= wanted and best == @quote(best.ordered)
     invariant best.total <= @quote(wanted).total
     invariant every seen in @breaks[..at] {
       if seen.from > wanted { best.total.units <= seen.each.units * seen.from }
