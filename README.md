@@ -64,6 +64,14 @@ These are proved for any motor and toy, whenever the calculation returns. The fi
 - Sizes and weights go by tenths. A cavity is 1 to 300 mm each way, a wheel 5 to 200 mm and a toy 1
   to 2,000 g, and you can make up to 1,000,000.
 
+The floors have these made-up figures. Grip is the tires' coefficient of friction, and sink is how far
+ahead of the axle the floor pushes back on a rolling wheel.
+
+| Floor | Glazed tile | Wood | Foam mat | Carpet | Shaggy rug |
+|-|-|-|-|-|-|
+| Grip | 0.35 | 0.55 | 0.90 | 0.75 | 0.65 |
+| Sink, mm | 0.35 | 0.6 | 1.3 | 2.2 | 3.6 |
+
 ## Stet's parts
 
 The page uses the starter's look, icons, extra/data_table, and the dialog, tabs, toasts, tooltips and

@@ -1,6 +1,6 @@
 // The figures in the page tests were worked out apart from the page, from the catalog's numbers.
 import test_tabs { css, open_tab, role }
-import ./reading { enter, names, open_shelf, row_of, shelf_counts }
+import ./reading { enter, names, open_sheet, open_shelf, row_of, shelf_counts }
 
 with test_tabs
 
@@ -57,6 +57,25 @@ test "a carpet stalls more motors, in every open tab" {
   (tab, other) = (open_tab("/"), open_tab("/"))
   tab.click("Carpet")
   expect shelf_counts(tab) == "9 0 21 30" and shelf_counts(other) == "9 0 21 30"
+}
+
+test "each floor can be chosen, and gives a motor's sheet its own torques" {
+  tab = open_tab("/")
+  for (floor, torques) in [
+    ("Glazed tile", "1.831 0.511 0.393"),
+    ("Wood", "2.877 0.714 0.549"),
+    ("Foam mat", "4.709 1.281 0.985"),
+    ("Carpet", "3.924 2.009 1.545"),
+    ("Shaggy rug", "3.401 3.143 2.417"),
+  ] {
+    tab.click(floor)
+    expect tab.is_checked(floor)
+
+    // With Hare 10, the duckling weighs 0.622935 N, on wheels with a radius of 14 mm.
+    open_sheet(tab, "Hare 10")
+    expect tab.texts(css(".legend [data-threshold] dd")).join(" ") == torques
+    tab.click("Close")
+  }
 }
 
 test "the key's sides decide what mounts" {

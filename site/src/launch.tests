@@ -1,5 +1,6 @@
 import ./motor { Works }
 import ./samples { cart, plain_motor, with_torque }
+import ./toy { Floor }
 
 // The cart and its motor weigh 0.981 N, on wheels with a radius of 20 mm.
 test "the torques are those worked out by hand" {
@@ -7,6 +8,23 @@ test "the torques are those worked out by hand" {
   expect rolling_torque(plain_motor, cart) == 0.981   // 0.981 × (0.6 + 0.02 × 20)
   expect starting_torque(plain_motor, cart) == 1.276  // 0.981 × 1.3, rounded up
   expect grip_torque(plain_motor, cart) == 6.474      // 0.981 × 0.6 × 0.55 × 20, rounded down
+}
+
+// Rolling takes 0.981 × (the sink in mm + 0.4), and the tires hold 11.772 × the grip.
+test "each floor drags and grips by the figures in README.md" {
+  floors: List<(Text, Torque, Torque)> = [
+    ("Glazed tile", 0.736, 4.120),
+    ("Wood", 0.981, 6.474),
+    ("Foam mat", 1.668, 10.594),
+    ("Carpet", 2.551, 8.829),
+    ("Shaggy rug", 3.924, 7.651),
+  ]
+  expect Floor.all.size == floors.size
+  for at, floor in Floor.all {
+    toy = Toy { ..cart, floor }
+    expect (Text(floor.label), rolling_torque(plain_motor, toy), grip_torque(plain_motor, toy))
+      == floors[at]
+  }
 }
 
 test "a motor stalls when it's a thousandth short of the starting torque" {

@@ -13,6 +13,9 @@ pub fn names(tab: BrowserTab) -> List<Text> { tab.texts(css("[data-figure=name] 
 
 pub fn open_shelf(tab: BrowserTab, shelf: Str) { tab.click(css("[role=tab] .shelf-{shelf}")) }
 
+// The tray has every motor, whichever shelf it's on.
+pub fn open_sheet(tab: BrowserTab, name: Str) { tab.click(css(".tray [aria-label^='{name}:']")) }
+
 // All that the table says about one motor.
 pub fn row_of(tab: BrowserTab, name: Str) -> Text {
   at = names(tab).find(name) else return "It isn't listed."

@@ -1,5 +1,16 @@
 import ./motor { Works }
 import ./samples { cart, plain_motor, with_torque }
+import ./toy { Floor }
+
+// The coefficient of friction, and the sink in meters. These are written out again from README.md,
+// so that a slip in the page's own table isn't in the model too.
+table floor_figures(floor: Floor) -> (F64, F64) {
+  :tile   => (0.35, 0.00035)
+  :wood   => (0.55, 0.0006)
+  :mat    => (0.90, 0.0013)
+  :carpet => (0.75, 0.0022)
+  :rug    => (0.65, 0.0036)
+}
 
 // Newton's law in tiny steps of time, straight from the data sheet. It gives meters and seconds.
 pub fn slow_model(motor: Motor, toy: Toy) -> (F64, F64) {
@@ -9,8 +20,9 @@ pub fn slow_model(motor: Motor, toy: Toy) -> (F64, F64) {
   full_push = F64(works.key_torque) / 1000.0 * 0.6 / F64(works.ratio) / radius
   free_speed = F64(works.free_rpm) / 60.0 * 2.0 * pi * radius
   spring_length = F64(works.turns * works.ratio) * 2.0 * pi * radius
-  drag = mass * 9.81 * (0.02 + F64(toy.floor.sink) / 1_000_000.0 / radius)
-  grip = mass * 9.81 * 0.6 * F64(toy.floor.grip) / 100.0
+  (friction, sink) = floor_figures(toy.floor)
+  drag = mass * 9.81 * (0.02 + sink / radius)
+  grip = mass * 9.81 * 0.6 * friction
 
   var meters = 0.0, seconds = 0.0, speed = 0.0, used = 0.0
   while seconds == 0.0 or speed > 0.0 {
