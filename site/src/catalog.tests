@@ -1,6 +1,25 @@
 import ./examples { Example }
-import ./run { slow_model }
-import ./trial { try_motor }
+import ./geometry { Mm }
+import ./launch { launch_of }
+import ./run { agrees_with_slow_model, estimate, slow_model }
+import ./toy { Diameter, Floor, Grams, Toy }
+import ./trial { Meters, Seconds, try_motor }
+
+// A toy with room for any motor.
+fn roomy(weight: Weight, wheel: Diameter, floor: Floor) -> Toy {
+  Toy {
+    ..Example.truck.toy(),
+    key_sides: [:left, :right, :top, :front, :rear],
+    weight,
+    wheel,
+    floor,
+  }
+}
+
+fn shown_run(model: Model, weight: Weight, wheel: Diameter, floor: Floor) -> (Meters, Seconds) {
+  trial = try_motor(model.motor(), roomy(weight, wheel, floor), 1000)
+  (trial.meters, trial.seconds)
+}
 
 test "there are sixty motors, each with its own name" {
   expect motors.size == 60
@@ -16,4 +35,56 @@ test "every run of an example toy is within 1% of the slow model" {
     expect F64(trial.meters).is_near(meters, meters / 100.0 + 0.005)
     expect F64(trial.seconds).is_near(seconds, seconds / 100.0 + 0.05)
   }
+}
+
+// Each of these was once more than 1% out. The answers are the slow model's.
+test shown_run {
+  :magpie_22, 55.2, 27.0, :tile    => (16.79, 69.6)
+  :sparrow_11, 13.7, 21.0, :carpet => (6.51, 78.8)
+  :flea_21, 6.0, 8.6, :mat         => (2.83, 33.4)
+  :flea_21, 1.7, 50.7, :rug        => (9.69, 27.4)
+}
+
+// Lists the motors that move a toy, but not as the slow model does.
+fn strays(toy: Toy) -> List<Text> {
+  motors
+    .filter(motor => launch_of(motor, toy).moves and not agrees_with_slow_model(motor, toy))
+    .map(motor => motor.name)
+}
+
+test "every motor agrees with the slow model, from the least toy to the greatest" {
+  set_time_limit(120s)
+  weight = Grams.units(each(10, 150, 600, 2500, 20_000))
+  wheel = Mm.units(each(50, 180, 450, 2000))
+  expect strays(roomy(weight, wheel, each(Floor.all))) == []
+}
+
+test "every motor agrees with the slow model in any toy" (toy: Toy) {
+  set_time_limit(120s)
+  expect strays(toy) == []
+}
+
+// This is where the time is hardest to get right, and a toy that's picked at random is seldom near
+// it.
+test "every motor agrees with the slow model in a toy that barely uses up its spring" {
+  set_time_limit(120s)
+  floor = each(Floor.all)
+
+  // The smaller wheel is about the least that doesn't spin in place on this floor.
+  wheel = Mm.units(max(floor.sink / 12, 60) * each(1, 3))
+  weights = List.filled_by(19_991, at => Grams.units(10 + at))
+  var tried = 0
+  for motor in motors {
+    edge = weights.partition_point(
+      weight => estimate(motor, roomy(weight, wheel, floor)).end().unwound == 1.0
+    )
+    for weight in weights[max(edge - 2, 0)..min(edge + 2, weights.size)] {
+      toy = roomy(weight, wheel, floor)
+      if not launch_of(motor, toy).moves { continue }
+      expect agrees_with_slow_model(motor, toy)
+      tried += 1
+    }
+  }
+
+  expect tried >= 100
 }

@@ -11,6 +11,9 @@ const bearing_percent = 2          // The axles drag with this much of the weigh
 // In mN·m, so that its units are µN·m.
 pub type Torque = Decimal(3)
 
+// The same before it's rounded for the page. Its units are µN·µm.
+pub type FineTorque = Decimal(9)
+
 pub table Launch | label: Str       | moves: Bool {
   clean          | "Clean start"    | true
   wheelspin      | "Wheelspin"      | true
@@ -36,13 +39,12 @@ pub fn launch_of(motor: Motor, toy: Toy) -> Launch {
 // What the motor gives at full wind. Supplies round down and needs round up, so that rounding never
 // starts a toy.
 pub fn axle_torque(motor: Motor) -> Torque {
-  Torque.units(motor.works.key_torque * 1000 * efficiency_percent / (100 * motor.works.ratio))
+  Torque.units(fine_axle_torque(motor).units / 1_000_000)
 }
 
 // What it takes to keep the toy rolling.
 pub fn rolling_torque(motor: Motor, toy: Toy) -> Torque {
-  lever = toy.floor.sink + radius_in_micrometers(toy) * bearing_percent / 100
-  Torque.units((load_in_micronewtons(motor, toy) * lever).ceil_div(1_000_000))
+  Torque.units(fine_rolling_torque(motor, toy).units.ceil_div(1_000_000))
 }
 
 pub fn starting_torque(motor: Motor, toy: Toy) -> Torque {
@@ -51,8 +53,22 @@ pub fn starting_torque(motor: Motor, toy: Toy) -> Torque {
 
 // The most that the tires can pass to the floor without slipping.
 pub fn grip_torque(motor: Motor, toy: Toy) -> Torque {
-  friction = load_in_micronewtons(motor, toy) * driven_percent * toy.floor.grip / (100 * 100)
-  Torque.units(friction * radius_in_micrometers(toy) / 1_000_000)
+  Torque.units(fine_grip_torque(motor, toy).units / 1_000_000)
+}
+
+pub fn fine_axle_torque(motor: Motor) -> FineTorque {
+  at_key = motor.works.key_torque * 1_000_000_000
+  FineTorque.units(at_key * efficiency_percent / (100 * motor.works.ratio))
+}
+
+pub fn fine_rolling_torque(motor: Motor, toy: Toy) -> FineTorque {
+  lever = toy.floor.sink + radius_in_micrometers(toy) * bearing_percent / 100
+  FineTorque.units(load_in_micronewtons(motor, toy) * lever)
+}
+
+pub fn fine_grip_torque(motor: Motor, toy: Toy) -> FineTorque {
+  whole_weight = load_in_micronewtons(motor, toy) * radius_in_micrometers(toy)
+  FineTorque.units(whole_weight * driven_percent * toy.floor.grip / (100 * 100))
 }
 
 // A tenth of a gram weighs 981 µN.
@@ -65,6 +81,9 @@ fn radius_in_micrometers(toy: Toy) -> Int { toy.wheel.units * 50 }
 pub proof fn more_weight_never_cures_a_stall(motor: Motor, toy: Toy, heavier: Toy) {
   require heavier.weight >= toy.weight and heavier.wheel == toy.wheel and heavier.floor == toy.floor
   claim if launch_of(motor, toy) == :stalled { launch_of(motor, heavier) == :stalled }
+
+  prove fine_rolling_torque(motor, heavier) >= fine_rolling_torque(motor, toy)
+  prove rolling_torque(motor, heavier) >= rolling_torque(motor, toy)
 }
 
 // A spring that couldn't lift the toy out of its dent in the floor, even through perfect gears and

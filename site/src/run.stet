@@ -3,12 +3,13 @@
 // The spring's push fades in a straight line as it unwinds, and the motor's governor takes a share
 // that grows with the square of the wheels' speed. What's left drives the toy, up to the limit of
 // the tires' grip. When the spring runs out, a clutch lets the toy coast.
-import ./launch { Torque, axle_torque, grip_torque, launch_of, rolling_torque }
+import ./launch { FineTorque, fine_axle_torque, fine_grip_torque, fine_rolling_torque, launch_of }
 import ./motor { Motor }
 import ./toy { Toy }
 
 pub const pi = 3.141592653589793
 
+const slipping_steps = 16
 const driven_steps = 240
 const coasting_steps = 16
 
@@ -26,14 +27,23 @@ pub data Run { samples: List<Sample> } where samples.size > 0
 pub fn estimate(motor: Motor, toy: Toy) -> Run {
   claim if not launch_of(motor, toy).moves { identical(result.end(), Sample {}) }
 
-  if not launch_of(motor, toy).moves { return Run { samples: [Sample {}] } }
+  launch = launch_of(motor, toy)
+  if not launch.moves { return Run { samples: [Sample {}] } }
 
   drive = Drive(motor, toy)
   var now = Sample {}
   var samples: List<Sample> = [now]
+  if launch == :wheelspin {
+    for step in 1..=slipping_steps {
+      now = drive.slip(F64(step) / F64(slipping_steps))
+      samples.push(now)
+    }
+  }
+
+  slipped = now.unwound
   for step in 1..=driven_steps {
     // The first steps are the shortest, since that's when the speed changes fastest.
-    now = drive.unwind(now, (F64(step) / F64(driven_steps)).powi(2))
+    now = drive.roll(now, blend(slipped, 1.0, (F64(step) / F64(driven_steps)).powi(2)))
     samples.push(now)
     if now.speed == 0.0 { return Run { samples } }
   }
@@ -70,53 +80,61 @@ data Drive {
   mass: F64,
   rim_travel: F64,
   first_push: F64,
-  last_push: F64,
+  fade: F64,  // The push that's lost with each meter of the rim's travel.
   governor: F64,
   resistance: F64,
   grip: F64,
 }
 
+// The torques aren't rounded, since a toy that ends in a crawl is driven by the small difference
+// between two of them.
 fn Drive.new(motor: Motor, toy: Toy) -> Drive {
   works = motor.works
   circumference = pi * F64(toy.wheel) / 1000.0
-  first_push = force_at_rim(axle_torque(motor), toy)
+  first_push = force_at_rim(fine_axle_torque(motor), toy)
+  rim_travel = circumference * F64(works.turns * works.ratio)
   free_speed = circumference * F64(works.free_rpm) / 60.0
   Drive {
     mass: F64(toy.weight + motor.weight) / 1000.0,
-    rim_travel: circumference * F64(works.turns * works.ratio),
+    rim_travel,
     first_push,
-    last_push: first_push * F64(works.final_percent) / 100.0,
+    fade: first_push * F64(100 - works.final_percent) / 100.0 / rim_travel,
     governor: first_push / free_speed.powi(2),
-    resistance: force_at_rim(rolling_torque(motor, toy), toy),
-    grip: force_at_rim(grip_torque(motor, toy), toy),
+    resistance: force_at_rim(fine_rolling_torque(motor, toy), toy),
+    grip: force_at_rim(fine_grip_torque(motor, toy), toy),
   }
 }
 
-fn force_at_rim(torque: Torque, toy: Toy) -> F64 { F64(torque) / (F64(toy.wheel) / 2.0) }
+fn force_at_rim(torque: FineTorque, toy: Toy) -> F64 { F64(torque) / (F64(toy.wheel) / 2.0) }
+
+// Slipping wheels turn just fast enough for the governor to take all the push that the floor can't.
+// They slow down evenly as the spring fades, while the toy speeds up evenly. That lasts until it
+// catches up with them or the spring runs out, and this is the toy after `share` of that time.
+fn Drive.slip(self, share: F64) -> Sample {
+  rim_speed = ((@first_push - @grip) / @governor).sqrt()
+  slowing = @fade / (2.0 * @governor)
+  gaining = (@grip - @resistance) / @mass
+  var lasts = rim_speed / (slowing + gaining)
+  last_square = rim_speed.powi(2) - 2.0 * slowing * @rim_travel
+  if last_square > 0.0 {
+    lasts = min(lasts, 2.0 * @rim_travel / (rim_speed + last_square.sqrt()))
+  }
+
+  seconds = share * lasts
+  unwound = min((rim_speed - slowing * seconds / 2.0) * seconds / @rim_travel, 1.0)
+  Sample { ..Sample {}.ramp(gaining * seconds, seconds), unwound, is_slipping: true }
+}
 
 // Stepping by the spring and not by the clock gives every run the same cost, however slow it is.
-fn Drive.unwind(self, now: Sample, unwound: F64) -> Sample {
-  push = blend(@first_push, @last_push, (now.unwound + unwound) / 2.0)
-  @slip(now, unwound, push) else @roll(now, unwound, push)
-}
-
-// Slipping wheels speed up until the governor takes all the push that the floor can't. This is none
-// if they hold, or if the toy would catch up with them during the step.
-fn Drive.slip(self, now: Sample, unwound: F64, push: F64) -> Sample? {
-  if push <= @grip { return none }
-  rim_speed = ((push - @grip) / @governor).sqrt()
-  seconds = (unwound - now.unwound) * @rim_travel / rim_speed
-  speed = now.speed + (@grip - @resistance) / @mass * seconds
-  if speed >= rim_speed { return none }
-  Sample { ..now.ramp(speed, seconds), unwound, is_slipping: true }
-}
-
-// Under a steady push, the square of the speed settles exponentially with distance.
-fn Drive.roll(self, now: Sample, unwound: F64, push: F64) -> Sample {
+// The square of the speed settles exponentially with distance, on what the push would have kept up
+// `lag` meters earlier, and falls evenly as that push fades.
+fn Drive.roll(self, now: Sample, unwound: F64) -> Sample {
   meters = (unwound - now.unwound) * @rim_travel
+  lag = @mass / (2.0 * @governor)
+  push = @first_push - @fade * (now.unwound * @rim_travel - lag)
   settled = (push - @resistance) / @governor
   before = now.speed.powi(2)
-  after = blend(before, settled, -(-2.0 * @governor * meters / @mass).expm1())
+  after = blend(before, settled, -(-meters / lag).expm1()) - @fade * meters / @governor
 
   // A square below zero means that the toy stops partway through the step.
   share = if after < 0.0 { before / (before - after) } else { 1.0 }

@@ -12,9 +12,10 @@ table floor_figures(floor: Floor) -> (F64, F64) {
   :rug    => (0.65, 0.0036)
 }
 
-// Newton's law in tiny steps of time, straight from the data sheet. It gives meters and seconds.
-pub fn slow_model(motor: Motor, toy: Toy) -> (F64, F64) {
-  (works, tick) = (motor.works, 0.0005)
+// Newton's law in tiny steps of time, straight from the data sheet. It gives meters and seconds,
+// when the toy stops or the clock reaches `until`.
+pub fn slow_model(motor: Motor, toy: Toy, until: F64 = F64.infinity()) -> (F64, F64) {
+  works = motor.works
   radius = F64(toy.wheel) / 2000.0
   mass = (F64(toy.weight) + F64(motor.weight)) / 1000.0
   full_push = F64(works.key_torque) / 1000.0 * 0.6 / F64(works.ratio) / radius
@@ -24,8 +25,10 @@ pub fn slow_model(motor: Motor, toy: Toy) -> (F64, F64) {
   drag = mass * 9.81 * (0.02 + sink / radius)
   grip = mass * 9.81 * 0.6 * friction
 
+  // A strong motor on tiny wheels is up to speed within a millisecond, and needs a shorter tick.
+  tick = min(0.0005, mass * free_speed / full_push / 4.0)
   var meters = 0.0, seconds = 0.0, speed = 0.0, used = 0.0
-  while seconds == 0.0 or speed > 0.0 {
+  while seconds == 0.0 or (speed > 0.0 and seconds < until) {
     spring = full_push * (1.0 - used / spring_length * F64(100 - works.final_percent) / 100.0)
     push = if used < spring_length {
       spring - full_push * (speed / free_speed).powi(2)
@@ -41,6 +44,13 @@ pub fn slow_model(motor: Motor, toy: Toy) -> (F64, F64) {
   }
 
   (meters, seconds)
+}
+
+// Whether a run ends within 0.2% of the slow model's distance and time.
+pub fn agrees_with_slow_model(motor: Motor, toy: Toy) -> Bool {
+  (meters, seconds) = slow_model(motor, toy)
+  end = estimate(motor, toy).end()
+  end.meters.is_near(meters, meters / 500.0) and end.seconds.is_near(seconds, seconds / 500.0)
 }
 
 test "a toy that grips goes as far as its wheels roll, and then coasts a little" {
@@ -63,18 +73,27 @@ test "wheelspin wastes the spring" {
   expect spent.meters < 6.25
 }
 
+test "wheels slip until the toy catches up with them" {
+  // The rims start at 0.5895 m/s and lose 0.0157 m/s², while the toy gains 2.747 m/s².
+  run = estimate(with_torque(900), cart)
+  expect run.at(0.213).is_slipping and not run.at(0.214).is_slipping
+}
+
 test "a stalled toy never moves" {
   expect estimate(with_torque(21), cart).at(each(0.0, 5.0)) == Sample {}
 }
 
-test "the estimate is within 1% of a slow model" {
+test "the estimate is within 0.2% of a slow model, at the end and on the way" {
   motor = with_torque(each(22, 25, 50, 200, 900))
   fast = Motor { ..motor, works: Works { ..motor.works, free_rpm: each(100, 300, 2000) } }
   toy = Toy { ..cart, floor: each(:tile, :wood) }
-  (meters, seconds) = slow_model(fast, toy)
-  end = estimate(fast, toy).end()
-  expect end.meters.is_near(meters, meters / 100.0)
-  expect end.seconds.is_near(seconds, seconds / 100.0)
+  expect agrees_with_slow_model(fast, toy)
+
+  run = estimate(fast, toy)
+  for share in [0.02, 0.3, 0.9] {
+    (meters, seconds) = slow_model(fast, toy, until: share * run.end().seconds)
+    expect run.at(seconds).meters.is_near(meters, run.end().meters / 500.0)
+  }
 }
 
 test "any run goes only forward, and comes to rest" (works: Works, toy: Toy) {
@@ -85,6 +104,12 @@ test "any run goes only forward, and comes to rest" (works: Works, toy: Toy) {
   }
 
   expect run.end().speed == 0.0 and run.end().seconds.is_finite()
+}
+
+test "a run has slipping wheels exactly when it's marked as wheelspin" (works: Works, toy: Toy) {
+  motor = Motor { ..plain_motor, works }
+  slips = estimate(motor, toy).samples.any(sample => sample.is_slipping)
+  expect slips == (launch_of(motor, toy) == :wheelspin)
 }
 
 test "a time between two samples is between their places" {
