@@ -1,9 +1,13 @@
 import ./examples { Example }
 import ./geometry { Mm }
 import ./launch { launch_of }
+import ./pricing { Quote, Yuan }
 import ./run { agrees_with_slow_model, estimate, slow_model }
 import ./toy { Diameter, Floor, Grams, Toy }
 import ./trial { Meters, Seconds, try_motor }
+
+const price_lists: Str = embed "golden/price_lists.csv"
+const data_sheets: Str = embed "golden/data_sheets.csv"
 
 // A toy with room for any motor.
 fn roomy(weight: Weight, wheel: Diameter, floor: Floor) -> Toy {
@@ -24,6 +28,56 @@ fn shown_run(model: Model, weight: Weight, wheel: Diameter, floor: Floor) -> (Me
 test "there are sixty motors, each with its own name" {
   expect motors.size == 60
   expect Set.of(motors.map(motor => motor.name)).size == 60
+}
+
+fn listed_quote(ordered: Int, price: Str) -> Quote {
+  each = Yuan.read(price) else panic("that isn't a price")
+  Quote { ordered, each, total: each * ordered }
+}
+
+test "each motor is quoted by its maker's list, on both sides of the minimum and of each break" {
+  lines = price_lists.lines()
+  expect lines.size == motors.size + 1
+  for at, motor in motors {
+    cells = lines[at + 1].split(',').list()
+    [name, _, first, _, second, _, third] = cells else panic("a list has three prices")
+    [minimum, middle, last] =
+      cells.filter_map(cell => cell.to_int()) else panic("and three quantities")
+    prices = motor.prices
+    expect motor.name == name
+    expect prices.quote(1) == listed_quote(minimum, first)
+    expect prices.quote(minimum + 1) == listed_quote(minimum + 1, first)
+    expect prices.quote(middle - 1) == listed_quote(middle - 1, first)
+    expect prices.quote(middle) == listed_quote(middle, second)
+    expect prices.quote(last - 1) == listed_quote(last - 1, second)
+    expect prices.quote(last) == listed_quote(last, third)
+    expect prices.quote(1_000_000) == listed_quote(1_000_000, third)
+  }
+}
+
+// This catches a stray digit that was copied into golden/ too.
+test "a break is at most ten times the one before, and takes from 5% to 25% off" {
+  for motor in motors {
+    breaks = motor.prices.breaks
+    for at in 1..breaks.size {
+      (before, after) = (breaks[at - 1], breaks[at])
+      expect after.from <= before.from * 10
+      expect before.each * 75 <= after.each * 100 <= before.each * 95
+    }
+  }
+}
+
+test "each motor has the figures on its data sheet" {
+  lines = data_sheets.lines()
+  expect lines.size == motors.size + 1
+  for at, motor in motors {
+    (casing, block, works) = (motor.casing, motor.casing.block, motor.works)
+    expect lines[at + 1]
+      == "{motor.name},{block.length},{block.width},{block.height},"
+        + "{casing.axle_from_rear},{casing.axle_from_bottom},{motor.weight},"
+        + "{casing.key_face.name},{casing.spin.name},"
+        + "{works.key_torque},{works.turns},{works.ratio},{works.free_rpm},{works.final_percent}"
+  }
 }
 
 test "every run of an example toy is within 1% of the slow model" {
