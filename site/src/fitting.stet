@@ -39,7 +39,7 @@ pub view Fitting(casing: Casing, best: Orientation, toy: Toy) {
 
 fn explain(casing: Casing, way: Orientation, toy: Toy) -> Text {
   (room, cavity) = (words.size(way.turn(casing.block)), words.size(toy.cavity))
-  key = words.place(way.side_of(casing.key_face))
+  key = words.key_place(casing, way)
   match fault_of(casing, way, toy) {
     none if is_key_behind_wheel(casing, way, toy) => "It takes {room} of your {cavity}. The key is {key}, behind the wheel, so plan a removable key and a hole for it."
     none => "It takes {room} of your {cavity}. The key is {key}."

@@ -1,5 +1,5 @@
 import test_tabs { BrowserTab, css, open_tab, role }
-import ./reading { open_shelf }
+import ./reading { enter, open_sheet, open_shelf, row_of }
 
 with test_tabs
 
@@ -66,4 +66,63 @@ test "the wheel's arrow turns the way that the orientation would drive" {
   expect tab.attribute(css(".spin"), "transform") == "scale(14 14)"
   tab.click(css(".way:last-child"))
   expect tab.attribute(css(".spin"), "transform") == "scale(-14 14)"
+}
+
+// Both motors have the key in their top face. Hare 10 drives forward as it's drawn, and Firefly 13
+// once it's turned. Their axles are 8 and 5.5 mm from the rear, and 7 and 4.5 mm from the bottom.
+test "each of the eight postures has its own words, room, key and drawing" {
+  tab = open_tab("/")
+  tab.click("Truck")
+  enter(tab, "Wheel diameter, mm", "50")
+  for side in ["top", "front", "rear"] { tab.click(side) }
+  for at, (posture, room, key, outline, angle) in [
+    ("Upright", "24 × 18 × 31", "on top", "-8 -24 24 31", 270),
+    ("Nose down", "31 × 18 × 24", "in front", "-7 -8 31 24", 0),
+    ("Upside down", "24 × 18 × 31", "underneath", "-16 -7 24 31", 90),
+    ("Nose up", "31 × 18 × 24", "at the rear", "-24 -16 31 24", 180),
+    ("Upright, turned", "17 × 12 × 21", "on top", "-11.5 -16.5 17 21", 270),
+    ("Nose down, turned", "21 × 12 × 17", "at the rear", "-16.5 -5.5 21 17", 180),
+    ("Upside down, turned", "17 × 12 × 21", "underneath", "-5.5 -4.5 17 21", 90),
+    ("Nose up, turned", "21 × 12 × 17", "in front", "-4.5 -11.5 21 17", 0),
+  ] {
+    open_sheet(tab, if at < 4 { "Hare 10" } else { "Firefly 13" })
+    tab.click(css(".way:nth-child({at + 1})"))
+    expect tab.texts(css(".way[aria-pressed=true] b")) == [posture]
+    expect tab.texts(css(".fit"))[0]
+      == if key == "underneath" {
+        "This way, the key would be underneath, where it isn't allowed."
+      } else {
+        "It takes {room} mm of your 48 × 26 × 32 mm. The key is {key}."
+      }
+
+    expect rect(tab, "side", "motor") == outline
+    expect (key_placement(tab, "side") else "").ends_with("rotate({angle})")
+    tab.click("Close")
+  }
+}
+
+// Gecko 13 has its key in its rear face, and would drive backward if it were turned.
+test "a motor that only works upside down says so in the table" {
+  tab = open_tab("/")
+  for side in ["right", "top", "rear", "front"] { tab.click(side) }
+  expect row_of(tab, "Gecko 13").starts_with("Upside down · key in front |")
+  expect row_of(tab, "Minnow 7").starts_with("Upright, turned · key in front |")
+}
+
+// Both keys are √(8² + 4²) = 8.94 mm from the axle.
+test "a key in a side is drawn there, and is behind the wheel only if that reaches it" {
+  (name, side, angle, hidden_keys) = each(("Carp 11", "left", 270, 1), ("Carp 15", "right", 90, 0))
+  tab = open_tab("/")
+  tab.click("left")
+  for (wheel, ending) in [
+    ("17.8", "."),
+    ("17.9", ", behind the wheel, so plan a removable key and a hole for it."),
+  ] {
+    enter(tab, "Wheel diameter, mm", wheel)
+    open_sheet(tab, name)
+    expect tab.texts(css(".fit"))[0].ends_with("The key is on the {side}{ending}")
+    expect key_placement(tab, "plan") == "translate(8 0) rotate({angle})"
+    expect tab.count(css("[data-viewpoint=side] .key.is-hidden")) == hidden_keys
+    tab.click("Close")
+  }
 }

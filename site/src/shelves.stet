@@ -144,5 +144,5 @@ view Cell(trial: Trial, field: Str) {
 fn mounting_text(trial: Trial) -> Text {
   casing = trial.motor.casing
   if trial.outcome is :refused(_) { return words.size(casing.block) }
-  "{words.posture(trial.orientation)} · key {words.place(trial.orientation.side_of(casing.key_face))}"
+  "{words.posture(trial.orientation)} · key {words.key_place(casing, trial.orientation)}"
 }
