@@ -19,6 +19,12 @@ pub table Floor | label: Str    | grip: Int | sink: Int {
 // A key underneath would hit the floor, so that side is never allowed.
 pub type KeySide = Side where it != :bottom
 
+pub fn possible_key_sides() -> List<KeySide> {
+  claim every side: KeySide { result.count(other => other == side) == 1 }
+
+  [:left, :right, :top, :front, :rear]
+}
+
 // The shell only decides how the toy is drawn.
 pub type Shell = beetle | duckling | robot | truck
 
@@ -30,4 +36,18 @@ pub data Toy {
   wheel: Diameter,
   floor: Floor,
   shell: Shell = :duckling,
+}
+
+// Allows or forbids one side. The sides stay in one order, so that equal toys compare equal.
+pub fn Toy.with_key(self, side: KeySide, is_allowed: Bool) -> Toy {
+  claim result.key_sides.has(side) == is_allowed
+  claim every other: KeySide {
+    if other != side { result.key_sides.has(other) == @key_sides.has(other) }
+  }
+
+  claim identical(result, Toy { ..self, key_sides: result.key_sides })
+
+  allowed = possible_key_sides()
+    .filter(other => if other == side { is_allowed } else { @key_sides.has(other) })
+  Toy { ..self, key_sides: allowed }
 }

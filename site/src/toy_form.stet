@@ -3,9 +3,7 @@ import widgets/toasts
 import ./examples { Example }
 import ./pricing { Quantity }
 import ./project { set_toy }
-import ./toy { Floor, KeySide, Toy }
-
-const key_sides: List<KeySide> = [:left, :right, :top, :front, :rear]
+import ./toy { Floor, KeySide, Toy, possible_key_sides }
 
 // A number takes effect as it's typed. If it waited for the focus to leave, the table would shift
 // under the click that took the focus.
@@ -87,18 +85,13 @@ view Examples(toy: Toy) {
   </div>
 }
 
-fn allow_key(side: KeySide, is_allowed: Bool) {
-  toy = project.toy
-  allowed =
-    key_sides.filter(other => if other == side { is_allowed } else { toy.key_sides.has(other) })
-  set_toy(Toy { ..toy, key_sides: allowed })
-}
+fn allow_key(side: KeySide, is_allowed: Bool) { set_toy(project.toy.with_key(side, is_allowed)) }
 
 view KeySides(allowed: [KeySide]) {
   <fieldset>
     <legend>"Sides where the key may go"</legend>
     <div class="choices">
-      for side in key_sides {
+      for side in possible_key_sides() {
         <label class="choice side-name">
           <input type="checkbox" checked={allowed.has(side)} on.change={allow_key(side, checked)}/>
           {side.name}

@@ -1,0 +1,64 @@
+import test_tabs { BrowserTab, css, open_tab }
+import ./reading { enter }
+
+with test_tabs
+
+const sides: List<Text> = ["left", "right", "top", "front", "rear"]
+
+fn ticked(tab: BrowserTab) -> Text { sides.filter(side => tab.is_checked(side)).join(" ") }
+
+fn figures(tab: BrowserTab) -> Text {
+  ["Length", "Width", "Height", "Weight without motor, g", "Wheel diameter, mm", "Toys to make"]
+    .map(label => tab.value(label))
+    .join(" ")
+}
+
+test "there's a checkbox for each side but the bottom" {
+  expect open_tab("/").texts(css(".side-name")) == sides
+}
+
+test "with just one side ticked, every match has its key there" {
+  (side, place) = each(
+    ("left", "on the left"),
+    ("right", "on the right"),
+    ("top", "on top"),
+    ("front", "in front"),
+    ("rear", "at the rear"),
+  )
+  tab = open_tab("/")
+  for box in ["right", "top", "rear", side] { tab.click(box) }
+  tab.reload()
+  expect ticked(tab) == side
+  mountings = tab.texts(css("[data-figure=name] small"))
+  expect mountings.size > 0 and mountings.all(words => words.ends_with(" · key {place}"))
+}
+
+test "each example fills in the whole form" {
+  tab = open_tab("/")
+  for (example, numbers, keys, floor) in [
+    ("Beetle", "28.0 14.0 15.0 28.0 22.0 2000", "left right top", "Glazed tile"),
+    ("Duckling", "36.0 18.0 25.0 48.0 28.0 2000", "right top rear", "Wood"),
+    ("Truck", "48.0 26.0 32.0 95.0 44.0 2000", "left right", "Foam mat"),
+    ("Robot", "21.0 19.0 38.0 70.0 22.0 2000", "left rear", "Wood"),
+  ] {
+    tab.click(example)
+    expect figures(tab) == numbers and ticked(tab) == keys and tab.is_checked(floor)
+    expect tab.texts(css("[aria-label=Examples] [aria-pressed=true]")) == [example]
+  }
+}
+
+test "two tabs that edit the toy by turns lose none of each other's work" {
+  (tab, other) = (open_tab("/"), open_tab("/"))
+  tab.type("Length", "40.0")
+  other.click("front")
+  other.type("Width", "20.0")
+  tab.type("Length", "41.0")
+  other.click("Carpet")
+  enter(tab, "Wheel diameter, mm", "30.0")
+  enter(other, "Toys to make", "700")
+  tab.click("top")
+  for shown in [tab, other] {
+    expect figures(shown) == "41.0 20.0 25.0 48.0 30.0 700"
+    expect ticked(shown) == "right front rear" and shown.is_checked("Carpet")
+  }
+}
