@@ -39,20 +39,38 @@ pub fn launch_of(motor: Motor, toy: Toy) -> Launch {
 // What the motor gives at full wind. Supplies round down and needs round up, so that rounding never
 // starts a toy.
 pub fn axle_torque(motor: Motor) -> Torque {
+  claim is_rounded_down(result.units, motor.works.key_torque * 600, motor.works.ratio)
+
   Torque.units(fine_axle_torque(motor).units / 1_000_000)
 }
 
 // What it takes to keep the toy rolling.
 pub fn rolling_torque(motor: Motor, toy: Toy) -> Torque {
+  // 2% of the radius in micrometers is the diameter in tenths of a millimeter.
+  claim is_rounded_up(
+    result.units,
+    weight_of(motor, toy) * (toy.floor.sink + toy.wheel.units),
+    1_000_000,
+  )
+
   Torque.units(fine_rolling_torque(motor, toy).units.ceil_div(1_000_000))
 }
 
 pub fn starting_torque(motor: Motor, toy: Toy) -> Torque {
+  claim is_rounded_up(result.units, rolling_torque(motor, toy).units * 13, 10)
+
   Torque.units((rolling_torque(motor, toy).units * breakaway_percent).ceil_div(100))
 }
 
 // The most that the tires can pass to the floor without slipping.
 pub fn grip_torque(motor: Motor, toy: Toy) -> Torque {
+  // 60% of the weight, times the grip ÷ 100, times a radius of the diameter's tenths ÷ 20,000 m.
+  claim is_rounded_down(
+    result.units,
+    weight_of(motor, toy) * toy.floor.grip * toy.wheel.units * 3,
+    10_000_000,
+  )
+
   Torque.units(fine_grip_torque(motor, toy).units / 1_000_000)
 }
 
@@ -77,6 +95,28 @@ fn load_in_micronewtons(motor: Motor, toy: Toy) -> Int {
 }
 
 fn radius_in_micrometers(toy: Toy) -> Int { toy.wheel.units * 50 }
+
+// The claims have their own figures, so that they don't follow a slip in the constants above.
+spec fn weight_of(motor: Motor, toy: Toy) -> Int { 981 * (motor.weight.units + toy.weight.units) }
+
+spec fn is_rounded_down(whole: Int, numerator: Int, denominator: Int) -> Bool {
+  whole * denominator <= numerator < (whole + 1) * denominator
+}
+
+spec fn is_rounded_up(whole: Int, numerator: Int, denominator: Int) -> Bool {
+  (whole - 1) * denominator < numerator <= whole * denominator
+}
+
+// The sheet tells the designer to try a harder floor, and the form lists them from hard to soft.
+pub proof fn a_softer_floor_never_cures_a_stall(motor: Motor, toy: Toy, softer: Toy) {
+  require Int(softer.floor) >= Int(toy.floor)
+    and softer.wheel == toy.wheel
+    and softer.weight == toy.weight
+  claim if launch_of(motor, toy) == :stalled { launch_of(motor, softer) == :stalled }
+
+  prove softer.floor.sink >= toy.floor.sink
+  prove fine_rolling_torque(motor, softer) >= fine_rolling_torque(motor, toy)
+}
 
 pub proof fn more_weight_never_cures_a_stall(motor: Motor, toy: Toy, heavier: Toy) {
   require heavier.weight >= toy.weight and heavier.wheel == toy.wheel and heavier.floor == toy.floor

@@ -45,6 +45,8 @@ pub fn try_motor(motor: Motor, toy: Toy, toys: Quantity) -> Trial {
     (launch == :stalled) == (axle_torque(motor) < starting_torque(motor, toy))
   }
 
+  claim if result.outcome is :mounted(launch) { launch == launch_of(motor, toy) }
+  claim if not result.outcome.moves() { result.meters == 0 and result.seconds == 0 }
   claim result.quote == motor.prices.quote(toys) and result.per_toy == result.quote.per_toy(toys)
 
   orientation = best_orientation(motor.casing, toy)
@@ -53,14 +55,14 @@ pub fn try_motor(motor: Motor, toy: Toy, toys: Quantity) -> Trial {
     none => :mounted(launch_of(motor, toy))
   }
 
-  end = if outcome.moves() { estimate(motor, toy).end() } else { Sample {} }
+  end: Sample? = if outcome.moves() { estimate(motor, toy).end() } else { none }
   quote = motor.prices.quote(toys)
   Trial {
     motor,
     orientation,
     outcome,
-    meters: to_meters(end.meters),
-    seconds: to_seconds(end.seconds),
+    meters: end.map(stop => to_meters(stop.meters)) else 0,
+    seconds: end.map(stop => to_seconds(stop.seconds)) else 0,
     quote,
     per_toy: quote.per_toy(toys),
   }

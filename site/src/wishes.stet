@@ -53,6 +53,8 @@ pub fn Wishes.shelf_of(self, trial: Trial) -> Shelf {
       and is_within(trial.seconds.units, @time)
       and is_within(trial.motor.works.key_torque, @effort)
       and is_within(trial.per_toy.units, @price))
+  claim (result == :still) == (trial.outcome is :mounted(:stalled | :stuck))
+  claim (result == :refused) == (trial.outcome is :refused(_))
 
   if trial.outcome is :refused(_) { return :refused }
   if not trial.outcome.moves() { return :still }
