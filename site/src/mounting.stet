@@ -14,6 +14,7 @@ pub table Fault   | label: Str {
 
 pub fn fault_of(casing: Casing, orientation: Orientation, toy: Toy) -> Fault? {
   claim (result is none) == is_sound(casing, orientation, toy)
+  claim result == first_broken_rule(casing, orientation, toy)
 
   if orientation.left.axis != :across { return :axle_not_across }
   if (orientation.left == :left) != (casing.spin == :clockwise) { return :backward }
@@ -36,6 +37,12 @@ pub fn best_orientation(casing: Casing, toy: Toy) -> Orientation {
     if is_sound(casing, other, toy) { is_sound(casing, result, toy) }
   }
 
+  claim if fault_of(casing, result, toy) is some(nearest) {
+    every other: Orientation {
+      fault_of(casing, other, toy) is some(fault) and Int(fault) <= Int(nearest)
+    }
+  }
+
   tried = orientations()
   if tried.first_where(way => fault_of(casing, way, toy) is none) is some(sound) { return sound }
   tried.max_by(way => fault_of(casing, way, toy).map(fault => Int(fault)) else 0)
@@ -48,6 +55,15 @@ pub spec fn is_sound(casing: Casing, orientation: Orientation, toy: Toy) -> Bool
     and has_key_allowed(casing, orientation, toy)
     and drives_forward(casing, orientation)
     and clears_floor(casing, orientation, toy)
+}
+
+spec fn first_broken_rule(casing: Casing, orientation: Orientation, toy: Toy) -> Fault? {
+  if rotated(orientation, direction(:left)).y == 0 { return :axle_not_across }
+  if not drives_forward(casing, orientation) { return :backward }
+  if not fits_cavity(casing, orientation, toy) { return :too_big }
+  if not has_key_allowed(casing, orientation, toy) { return :key_blocked }
+  if not clears_floor(casing, orientation, toy) { return :scrapes }
+  none
 }
 
 // With one corner of the casing in a corner of the cavity, the far corner is inside it too.
@@ -83,4 +99,10 @@ spec fn clears_floor(casing: Casing, orientation: Orientation, toy: Toy) -> Bool
   }
 
   2 * min(rotated(orientation, near).z, rotated(orientation, far).z) > -toy.wheel.units
+}
+
+// A designer who is told "Too big" would gain nothing by allowing another side or larger wheels.
+pub proof fn too_big_means_too_big(casing: Casing, toy: Toy, other: Orientation) {
+  require fault_of(casing, best_orientation(casing, toy), toy) == :too_big
+  claim not (drives_forward(casing, other) and fits_cavity(casing, other, toy))
 }

@@ -46,6 +46,11 @@ pub fn try_motor(motor: Motor, toy: Toy, toys: Quantity) -> Trial {
   }
 
   claim if result.outcome is :mounted(launch) { launch == launch_of(motor, toy) }
+  claim if result.outcome is :refused(fault) {
+    result.orientation == best_orientation(motor.casing, toy)
+      and fault_of(motor.casing, result.orientation, toy) == fault
+  }
+
   claim if not result.outcome.moves() { result.meters == 0 and result.seconds == 0 }
   claim result.quote == motor.prices.quote(toys) and result.per_toy == result.quote.per_toy(toys)
 
