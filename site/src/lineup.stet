@@ -8,6 +8,18 @@ pub fn Lineup.lane_of(self, name: Str) -> Size? { @lanes.find_where(lane => lane
 
 // Returns false if every lane has another motor in it.
 pub fn Lineup.enter(edit self, name: Str) -> Bool {
+  spec before = old @lanes
+  claim result == any lane in before { lane is none or lane == name }
+  claim result == any lane in @lanes { lane == name }
+
+  // Nobody else comes, goes or moves, and the motor never gets a second lane.
+  claim every at in 0..lane_count {
+    if @lanes[at] != before[at] {
+      before[at] is none
+        and every other in 0..lane_count { (@lanes[other] == name) == (other == at) }
+    }
+  }
+
   if @lane_of(name) is not none { return true }
   free = @lanes.find_where(lane => lane is none) else return false
   @lanes[free] = name
@@ -15,6 +27,15 @@ pub fn Lineup.enter(edit self, name: Str) -> Bool {
 }
 
 pub fn Lineup.withdraw(edit self, name: Str) {
+  spec before = old @lanes
+  claim every at in 0..lane_count {
+    if before[at] != name { @lanes[at] == before[at] }
+  }
+
+  claim if any lane in before { lane == name } {
+    any at in 0..lane_count { before[at] == name and @lanes[at] is none }
+  }
+
   if @lane_of(name) is some(lane) { @lanes[lane] = none }
 }
 
