@@ -8,13 +8,15 @@ import ./trial { Trial }
 action enter(name: Text) {
   skip if running for name
 
-  if project.enter(name) { return }
-  last = project.lineup.lanes[lane_count - 1] else panic("the track is full")
-  if await toasts.show_with_button("There's no lane free for {name}.", "Replace {last}") {
+  // It asks again if someone else has replaced `last` in the meantime.
+  while not project.enter(name) {
+    last = project.lineup.lanes[lane_count - 1] else panic("the track is full")
+    question = "There's no lane free for {name}."
+    if not await toasts.show_with_button(question, "Replace {last}") { return }
+
     // A lane may have come free while the question was showing.
     if project.enter(name) { return }
     project.withdraw(last)
-    _ = project.enter(name)
   }
 }
 

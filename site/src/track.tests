@@ -39,6 +39,21 @@ test "a full track offers a swap, which drops nobody if a lane has come free sin
   expect finalists(tab) == ["Flea 5", "Carp 15", "Firefly 6", "Hare 10"]
 }
 
+test "when two tabs replace the same finalist, the second is asked again" {
+  (tab, other) = (open_tab("/"), open_tab("/"))
+  tab.click("Race Carp 23")
+  tab.click("Race Hare 10")
+  other.click("Race Flea 5")
+  tab.click("Replace Carp 23")
+  other.click("Replace Carp 23")
+  for shown in [tab, other] {
+    expect finalists(shown) == ["Gecko 11", "Carp 15", "Firefly 6", "Hare 10"]
+  }
+
+  other.click("Replace Hare 10")
+  expect finalists(tab) == ["Gecko 11", "Carp 15", "Firefly 6", "Flea 5"]
+}
+
 test "a finalist says so when it's filtered out, stalls or no longer mounts" {
   tab = open_tab("/")
   tab.type("Most price", "300")
