@@ -1,0 +1,76 @@
+// These set the table beside the trials, whose rules are proved, and write each figure out afresh.
+import test_tabs { css, open_tab, role }
+import ./examples { Example }
+import ./reading { enter, names, open_shelf, row_of }
+import ./toy { Toy }
+import ./trial { Outcome, try_motor }
+
+with test_tabs
+
+// With no filters set: the shelf, the badge's words and its classes.
+fn wanted_for(outcome: Outcome) -> (Text, Text, Text) {
+  match outcome {
+    :mounted(:clean) => ("offered", "Clean start", ".success")
+    :mounted(:wheelspin) => ("offered", "Wheelspin", ".warning")
+    :mounted(:stuck) => ("still", "Spins in place", ".danger")
+    :mounted(:stalled) => ("still", "Stalled", ".danger")
+    :refused(:too_big) => ("refused", "Too big", "")
+    :refused(:key_blocked) => ("refused", "Key on the wrong side", "")
+    :refused(:scrapes) => ("refused", "Scrapes the floor", "")
+    :refused(_) => panic("every motor can be turned to drive forward")
+  }
+}
+
+// A row from its verdict on, without the commas in its numbers.
+fn wanted_figures(trial: Trial, toys: Int) -> Text {
+  (works, quote) = (trial.motor.works, trial.quote)
+  (shelf, verdict, _) = wanted_for(trial.outcome)
+  run = if shelf == "offered" { "{trial.meters} m | {trial.seconds} s" } else { "– | –" }
+  order = if quote.ordered > toys {
+    "{quote.ordered - toys} spare | ¥{quote.total} | minimum {quote.ordered} × ¥{quote.each}"
+  } else {
+    "¥{quote.total} | {toys} × ¥{quote.each}"
+  }
+
+  "{verdict} | {run} | {works.key_torque} mN·m | {works.turns} turns | ¥{trial.per_toy} | {order}"
+}
+
+test "every motor is on its own shelf, with its own verdict and figures" {
+  set_time_limit(120s)
+  duckling = Example.duckling.toy()
+  (toy, toys) = each((duckling, 4999), (Toy { ..duckling, wheel: 20.0, floor: :rug }, 50_000))
+  tab = open_tab("/")
+  tab.click(toy.floor.label)
+  enter(tab, "Wheel diameter, mm", "{toy.wheel}")
+  enter(tab, "Toys to make", "{toys}")
+  trials = catalog.motors.map(motor => try_motor(motor, toy, toys))
+  for shelf in ["offered", "still", "refused"] {
+    open_shelf(tab, shelf)
+    wanted = trials.filter(trial => wanted_for(trial.outcome).0 == shelf)
+    expect names(tab).sorted() == wanted.map(trial => trial.motor.name).sorted()
+    for trial in wanted {
+      row = row_of(tab, trial.motor.name).replace(",", "")
+      expect row.cut_text(" | ").1 == wanted_figures(trial, toys)
+    }
+
+    for color in [".success", ".warning", ".danger"] {
+      expect tab.count(css("tbody .badge{color}"))
+        == wanted.count(trial => wanted_for(trial.outcome).2 == color)
+    }
+  }
+}
+
+test "the tabs and the columns are named for what they hold" {
+  tab = open_tab("/")
+  expect tab.texts(role(:tab)) == ["Matches 23", "Filtered out 0", "Won't move 7", "Won't mount 30"]
+  expect tab.texts(css("thead th"))
+    == ["Motor", "Verdict", "Distance", "Time", "Winding", "Per toy", "Order", "Finalist"]
+}
+
+test "sorting by verdict puts the clean starts before the wheelspins" {
+  tab = open_tab("/")
+  tab.click(role(:button, "Verdict"))
+  verdicts = tab.texts(css("tbody .badge"))
+  expect verdicts == verdicts.sorted()
+  expect verdicts.first() == "Clean start" and verdicts.last() == "Wheelspin"
+}
