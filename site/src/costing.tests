@@ -8,6 +8,7 @@ test "the sheet marks the break that applies, and points out a cheaper, larger o
   enter(tab, "Toys to make", "9999")
   tab.click("About Firefly 9")
   expect tab.texts(css(".breaks small")) == ["500 to 1,999", "2,000 to 9,999", "10,000 or more"]
+  expect tab.texts(css(".breaks b")) == ["¥1.25", "¥1.01", "¥0.92"]
   expect tab.texts(css(".breaks [aria-current=true] b")) == ["¥1.01"]
   expect tab.texts(css(".order")) == ["Your order is 9,999 × ¥1.01 = ¥10,098.99."]
   expect tab.texts(css("dialog .alert"))

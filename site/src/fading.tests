@@ -1,11 +1,13 @@
 import test_tabs { css, open_tab }
-import ./reading { enter, open_shelf }
+import ./reading { enter, open_sheet, open_shelf }
 
 with test_tabs
 
 test "the chart draws the spring and each threshold at its torque" {
   tab = open_tab("/")
   tab.click("About Hare 10")
+  expect tab.texts(css(".legend dt"))
+    == ["At full wind", "Tires slip above", "To start", "To keep rolling"]
   expect tab.texts(css(".legend dd")) == ["2.880", "2.877", "0.714", "0.549"]
   expect tab.texts(css(".story"))
     == ["Its wheels spin for an instant. It goes 8.81 m in 27.7 s, and uses the whole spring."]
@@ -13,6 +15,20 @@ test "the chart draws the spring and each threshold at its torque" {
   // The chart's 130 units are 3 mN·m, and this spring fades to a quarter.
   expect tab.attribute(css("path.spring"), "d") == "M0 5.2L400 98.8"
   expect tab.attribute(css("path[data-threshold=start]"), "d") == "M0 99.1h400"
+  expect tab.texts(css(".results svg text"))
+    == ["Torque at the axle, mN·m", "0", "1", "2", "3", "Fully wound", "10 turns later"]
+}
+
+test "the sheet says how long the wheels spin" {
+  tab = open_tab("/")
+  tab.click("Glazed tile")
+  enter(tab, "Weight without motor, g", "10")
+  open_sheet(tab, "Carp 15")
+
+  // The rims start at 0.676 m/s, and the toy closes on them at 1.64 m/s².
+  expect tab.has_text(css(".story"), "Its wheels spin for 0.4 s.")
+  expect tab.texts(css("dialog .badge")) == ["Wheelspin"]
+  expect tab.texts(css(".results svg text")).last() == "7 turns later"
 }
 
 test "a run that fades out says how much of the wind is left" {

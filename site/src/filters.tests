@@ -14,6 +14,8 @@ test "the four filters narrow the matches together" {
   expect names(tab) == ["Gecko 11", "Firefly 13", "Gecko 13"]
   tab.type("Most price", "190")
   expect names(tab) == ["Firefly 13", "Gecko 13"]
+  expect tab.texts(css(".filter h3"))
+    == ["Distance", "Running time", "Winding effort", "Price per toy"]
   expect tab.texts(css(".filter output"))
     == ["At least 9 m", "20 s to 45 s", "Up to 33 mN·m", "Up to ¥1.90"]
   open_shelf(tab, "filtered")

@@ -26,6 +26,8 @@ test "the drawing shows the offered orientation to scale" {
   expect rect(tab, "side", "cavity") == "-26.5 -17 36 25"
   expect rect(tab, "plan", "motor") == "-24 -9 31 18"
   expect key_placement(tab, "side") == "translate(-8.5 -4) rotate(180)"
+  expect tab.texts(css("[data-viewpoint=side] span")) == ["From the right", "forward →"]
+  expect tab.texts(css("[data-viewpoint=plan] span")) == ["From above", "forward →"]
 }
 
 test "each orientation says what rules it out" {
@@ -66,6 +68,7 @@ test "the wheel's arrow turns the way that the orientation would drive" {
   expect tab.attribute(css(".spin"), "transform") == "scale(14 14)"
   tab.click(css(".way:last-child"))
   expect tab.attribute(css(".spin"), "transform") == "scale(-14 14)"
+  expect tab.texts(css(".fit")) == ["This way, the axle would drive the toy backward."]
 }
 
 // Both motors have the key in their top face. Hare 10 drives forward as it's drawn, and Firefly 13
