@@ -113,16 +113,12 @@ pub proof fn a_softer_floor_never_cures_a_stall(motor: Motor, toy: Toy, softer: 
     and softer.wheel == toy.wheel
     and softer.weight == toy.weight
   claim if launch_of(motor, toy) == :stalled { launch_of(motor, softer) == :stalled }
-
-  prove softer.floor.sink >= toy.floor.sink
-  prove fine_rolling_torque(motor, softer) >= fine_rolling_torque(motor, toy)
 }
 
 pub proof fn more_weight_never_cures_a_stall(motor: Motor, toy: Toy, heavier: Toy) {
   require heavier.weight >= toy.weight and heavier.wheel == toy.wheel and heavier.floor == toy.floor
   claim if launch_of(motor, toy) == :stalled { launch_of(motor, heavier) == :stalled }
 
-  prove fine_rolling_torque(motor, heavier) >= fine_rolling_torque(motor, toy)
   prove rolling_torque(motor, heavier) >= rolling_torque(motor, toy)
 }
 
@@ -135,5 +131,4 @@ pub proof fn a_hopeless_spring_is_stalled(motor: Motor, toy: Toy) {
   }
 
   prove rolling_torque(motor, toy).units * 1_000_000 >= dent
-  prove axle_torque(motor).units * motor.works.ratio <= motor.works.key_torque * 1000
 }
