@@ -21,31 +21,58 @@ Your toy, filters and finalists are saved in the browser.
 
 ## The rules, and what's proved
 
-These are proved for any motor and toy, whenever the calculation returns. The files are in site/src.
+These are proved for any motor and toy, whenever the calculation returns. Each proof stops at the
+value that's handed to the page, so that the page shows it is only tested. The files are in site/src.
 
 - **A motor is offered only in an orientation that fits the cavity, puts the key on an allowed side,
   drives forward and clears the floor.** It's said not to mount only if none of its 24 orientations
-  does all that. The claims describe this with vectors, apart from the code's own tables.
-  (geometry.stet, mounting.stet, trial.stet)
+  does all that. The reason that's given is the first rule broken by the orientation that comes
+  nearest, so "Too big" means that none which drives forward fits. The claims describe this with
+  vectors, apart from the code's own tables. (geometry.stet, mounting.stet, trial.stet)
+- **The words for a posture and a key, such as "Upside down" and "in front", say where the motor and
+  its key really point.** No two orientations with the axle across the toy share their words, and no
+  two sides do. (words.stet)
+- **Each side but the bottom can be allowed for the key,** and allowing or forbidding one changes
+  nothing else. (toy.stet)
 - **A motor that mounts is marked as stalled exactly when its torque is less than the toy needs to
-  start.** Its run then ends where it began, and it's never a match. More weight never cures a stall,
-  and a spring too weak even for perfect gears always stalls. Beyond that, the formulas for the
-  torques are only tested. (launch.stet, run.stet, trial.stet)
-- **A quote is exact to the fen.** It's for the number of toys or the minimum order, whichever is
-  more, at the price of the largest break that it reaches. When a larger order is suggested, no
-  order that covers your toys costs less. (pricing.stet)
+  start.** Its distance and time are then zero, and it's always under "Won't move". More weight or a
+  softer floor never cures a stall, and a spring too weak even for perfect gears always stalls. The
+  four torques follow their formulas, with supplies rounded down and needs rounded up. The claims
+  read the floors' figures from the code's table, so those are only tested. (launch.stet, run.stet,
+  trial.stet, wishes.stet)
+- **A quote is exact to the fen, for whatever price list the motor has.** It's for the number of toys
+  or the minimum order, whichever is more, at the price of the largest break that it reaches. When a
+  larger order is suggested, no order that covers your toys costs less. (pricing.stet)
 - **The matches are exactly the motors that move and are within all four filters.** A minimum order
-  can't take a match's bill past your top price times your number of toys. (wishes.stet)
+  can't take a match's bill past your top price times your number of toys. The distance and time
+  that the filters judge are only tested, and so is turning a slider into a limit. (wishes.stet)
+- **A motor gets a lane whenever one is free, and never a second.** Entering or withdrawing it leaves
+  the other finalists in their lanes. (lineup.stet)
 
 ## What's only tested
 
-- **Distance and time.** For the example toys, and some other cases, they're within 1% of a slow
-  simulation of the same physics, apart from rounding. Neither was compared with a real toy, and
-  the figures for the floors are made up too. The page says how the estimate works.
-- **Which reason is given** for a motor that won't mount.
-- **All that the page shows and does:** the table, the sliders, the drawings, the chart, the race
-  and saving. Page tests read figures and shapes back, and compare them with answers that were
-  worked out separately. They also try wrong entries, narrow screens and random use.
+- **Distance and time** are within 0.2% of a slow simulation of the same physics, before they're
+  rounded for the page. All sixty motors are tried on every floor: in a grid of toys from the least
+  to the greatest, in random toys, and in toys that barely use up the spring, where the time is
+  hardest to get right. Neither was compared with a real toy. The page says how the estimate works.
+- **The catalog's own figures.** Each motor is compared with its data sheet in site/src/golden, and
+  is quoted on both sides of each break in its price list there. Those files began as copies of the
+  catalog, so they catch a later slip. A change that's meant has to be made in both.
+- **The floors' figures** are those in the table below. The slow simulation has its own copy.
+- **That a run goes only forward and comes to rest,** and slips just when it's marked as wheelspin.
+- **All that the page shows and does:** the form, the table, the sliders, the drawings, the warning
+  of a key behind a wheel, the chart, the race and saving. Page tests read words, figures and shapes
+  back, and compare them with answers that were worked out separately. For two toys, they compare
+  every motor's verdict and figures in the table with what was calculated. They also try wrong
+  entries, two tabs at once, narrow screens and random use.
+
+## What's checked as it runs
+
+- A number that's typed outside its limits is refused, and a save that breaks them gives way to the
+  duckling.
+- A distance or a time that isn't a finite number panics, and is never shown.
+- When the page is built, each price list has to rise in quantity and fall in price, and each axle has
+  to be inside its casing.
 
 ## Choices where the brief is silent
 
@@ -60,6 +87,8 @@ These are proved for any motor and toy, whenever the calculation returns. The fi
 - Winding effort is the torque of the key's last turn.
 - Prices are in yuan. The price per toy is the whole order divided among the toys and rounded up, so
   it counts the spare motors in a minimum order.
+- On a full track, a new finalist may replace the one in the last lane. If that one has been replaced
+  by the time you answer, you're asked again.
 - A finalist keeps its lane when the toy changes, and says so if it now stalls or won't mount.
 - Sizes and weights go by tenths. A cavity is 1 to 300 mm each way, a wheel 5 to 200 mm and a toy 1
   to 2,000 g, and you can make up to 1,000,000.
