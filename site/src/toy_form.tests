@@ -1,4 +1,4 @@
-import test_tabs { BrowserTab, css, open_tab }
+import test_tabs { BrowserTab, css, open_tab, wait }
 import ./reading { enter }
 
 with test_tabs
@@ -61,4 +61,26 @@ test "two tabs that edit the toy by turns lose none of each other's work" {
     expect figures(shown) == "41.0 20.0 25.0 48.0 30.0 700"
     expect ticked(shown) == "right front rear" and shown.is_checked("Carpet")
   }
+}
+
+test "her own toy can be had back after she has watched an example's race" {
+  tab = open_tab("/")
+  enter(tab, "Length", "20")
+  tab.click("Truck")
+  wait(1m)
+  expect tab.is_visible("Undo")
+  tab.click("Undo")
+  expect tab.value("Length") == "20.0" and not tab.is_visible("Undo")
+}
+
+test "an Undo that replaces another tab's later work can be undone too" {
+  (tab, other) = (open_tab("/"), open_tab("/"))
+  enter(tab, "Length", "20")
+  tab.click("Truck")
+  enter(other, "Height", "77")
+  tab.click("Undo")
+  expect figures(other) == "20.0 18.0 25.0 48.0 28.0 2000"
+  expect tab.is_visible("Undo")
+  tab.click("Undo")
+  expect figures(other) == "48.0 26.0 77.0 95.0 44.0 2000"
 }
