@@ -84,3 +84,35 @@ test "an Undo that replaces another tab's later work can be undone too" {
   tab.click("Undo")
   expect figures(other) == "48.0 26.0 77.0 95.0 44.0 2000"
 }
+
+type Work = size | side | floor | finalist
+
+fn do_work(tab: BrowserTab, work: Work) {
+  match work {
+    :size => enter(tab, "Height", "77.0")
+    :side => tab.click("front")
+    :floor => tab.click("Carpet")
+    :finalist => tab.click("Withdraw Ox 7")
+  }
+}
+
+fn design(tab: BrowserTab) -> Text {
+  floor = Floor.all.first_where(choice => tab.is_checked(choice.label)) else panic("none is chosen")
+  finalists = tab.texts(css(".nameplate > :first-child")).join(", ")
+  "{figures(tab)} | {ticked(tab)} | {floor.label} | {finalists}"
+}
+
+test "whatever replaces her work, and wherever it was done, the newest Undo brings it back" {
+  set_time_limit(120s)
+  (tab, other) = (open_tab("/"), open_tab("/"))
+  enter(tab, "Length", "20")
+  tab.click("Truck")
+  work = each(Work.all)
+  do_work(if work is :size | :floor { tab } else { other }, work)
+  hers = design(tab)
+  tab.click(each("Truck", "Undo"))
+  expect design(tab) != hers
+  wait(10m)
+  for key in ["F8", "enter"] { tab.press(key) }  // F8 goes to the newest toast's button.
+  expect design(tab) == hers and design(other) == hers
+}
