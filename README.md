@@ -89,6 +89,8 @@ value that's handed to the page, so that the page shows it is only tested. The f
   it counts the spare motors in a minimum order.
 - On a full track, a new finalist may replace the one in the last lane. If that one has been replaced
   by the time you answer, you're asked again.
+- The page holds one toy. If an example or an Undo replaces your own, an Undo stays on offer until
+  you dismiss it or leave the page. F8 takes the keyboard there.
 - A finalist keeps its lane when the toy changes, and says so if it now stalls or won't mount.
 - Sizes and weights go by tenths. A cavity is 1 to 300 mm each way, a wheel 5 to 200 mm and a toy 1
   to 2,000 g, and you can make up to 1,000,000.

@@ -10,6 +10,10 @@ pub table Example | label: Str {
   truck           | "Truck"
 }
 
+pub data Design { toy: Toy, lineup: Lineup }
+
+pub fn Example.design(self) -> Design { Design { toy: @toy(), lineup: @lineup() } }
+
 pub fn Example.toy(self) -> Toy {
   match self {
     :beetle => Toy {

@@ -2,7 +2,7 @@
 import json { Json }
 import storage
 import ./catalog
-import ./examples { Example }
+import ./examples { Design, Example }
 import ./lineup { Lineup }
 import ./pricing { Quantity }
 import ./toy { Toy }
@@ -30,8 +30,12 @@ pub fn trial_of(name: Str) -> Trial? { @trials.first_where(trial => trial.motor.
 
 pub fn set_toy(changed: Toy) { @store.change(saved => saved.toy = changed) }
 
-pub fn set_design(new_toy: Toy, new_lineup: Lineup) {
-  @store.change(saved => saved = Saved { ..saved, toy: new_toy, lineup: new_lineup })
+// Returns the design that it replaced, as that was last saved by any tab.
+pub fn swap_design(design: Design) -> Design {
+  @store.change(saved => Design {
+    toy: replace(edit saved.toy, design.toy),
+    lineup: replace(edit saved.lineup, design.lineup),
+  })
 }
 
 pub fn set_toys(count: Quantity) { @store.change(saved => saved.toys = count) }

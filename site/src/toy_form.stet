@@ -63,15 +63,16 @@ pub view ToyForm(toy: Toy, toys: Quantity) {
   </section>
 }
 
-// An example replaces whatever was entered, so it can be undone.
+// Whenever her own work is replaced, even by an Undo, it's offered back until she turns that down.
 action load(example: Example) {
   overlap if running
 
-  (toy, lineup) = (project.toy, project.lineup)
-  project.set_design(example.toy(), example.lineup())
-  if Example.all.any(other => other.toy() == toy and other.lineup() == lineup) { return }
-  if await toasts.show_with_button("The {example.name} replaced your toy and finalists.", "Undo") {
-    project.set_design(toy, lineup)
+  var replaced = project.swap_design(example.design())
+  var notice = "The {example.name} replaced your toy and finalists."
+  while Example.all.all(other => other.design() != replaced) {
+    if not await toasts.show_with_button(notice, "Undo", duration: 0s) { return }
+    replaced = project.swap_design(replaced)
+    notice = "Going back replaced your other toy and finalists."
   }
 }
 
