@@ -54,6 +54,26 @@ test "when two tabs replace the same finalist, the second is asked again" {
   expect finalists(tab) == ["Gecko 11", "Carp 15", "Firefly 6", "Flea 5"]
 }
 
+test "told that the track is full, she can free a lane and press Race again" {
+  tab = open_tab("/")
+  for button in ["Race Carp 23", "Race Hare 10", "Withdraw Gecko 11", "Race Hare 10"] {
+    tab.click(button)
+  }
+
+  expect finalists(tab) == ["Hare 10", "Carp 15", "Firefly 6", "Carp 23"]
+  expect not tab.is_visible("Replace Carp 23")
+}
+
+test "a finalist isn't replaced by a motor that has stopped fitting since she was asked" {
+  tab = open_tab("/")
+  tab.click("Race Carp 23")
+  tab.click("Race Hare 10")
+  enter(tab, "Width", "17")
+  tab.click("Replace Carp 23")
+  expect finalists(tab) == ["Gecko 11", "Carp 15", "Firefly 6", "Carp 23"]
+  expect tab.is_visible("Hare 10 no longer mounts in your toy.")
+}
+
 test "a finalist says so when it's filtered out, stalls or no longer mounts" {
   tab = open_tab("/")
   tab.type("Most price", "300")
