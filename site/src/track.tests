@@ -74,6 +74,32 @@ test "a finalist isn't replaced by a motor that has stopped fitting since she wa
   expect tab.is_visible("Hare 10 no longer mounts in your toy.")
 }
 
+// The names in the four lanes, with "" for a free one.
+fn lanes(tab: BrowserTab) -> List<Text> {
+  List.filled_by(4, at => tab.texts(css("li.lane-{at + 1} .nameplate > :first-child")).join(""))
+}
+
+test "whatever changes while she's asked, her next press acts on the track that she sees" {
+  set_time_limit(120s)
+  tab = open_tab("/")
+  tab.click("Race Carp 23")
+  tab.click("Race Hare 10")
+  tab.click(each("1×", "Withdraw Carp 15", "Withdraw Carp 23", "rear", "Duckling", "Beetle"))
+
+  // The table has a button for the motor only if it mounts.
+  mounts = tab.is_visible("Race Hare 10")
+  button = if mounts { each("Race Hare 10", "Replace Carp 23") } else { "Replace Carp 23" }
+  var wanted = lanes(tab)
+  if mounts and wanted.find("") is some(free) {
+    wanted[free] = "Hare 10"
+  } else if mounts and button == "Replace Carp 23" {
+    wanted[3] = "Hare 10"
+  }
+
+  tab.click(button)
+  expect lanes(tab) == wanted
+}
+
 test "a finalist says so when it's filtered out, stalls or no longer mounts" {
   tab = open_tab("/")
   tab.type("Most price", "300")
