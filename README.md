@@ -88,7 +88,7 @@ value that's handed to the page, so that the page shows it is only tested. The f
 - Prices are in yuan. The price per toy is the whole order divided among the toys and rounded up, so
   it counts the spare motors in a minimum order.
 - On a full track, a new finalist may replace the one in the last lane. If that one has been replaced
-  by the time you answer, you're asked again.
+  by the time you answer, you're asked again, and if the new one no longer mounts, you're told.
 - The page holds one toy. If an example or an Undo replaces your own, an Undo stays on offer until
   you dismiss it or leave the page. F8 takes the keyboard there.
 - A finalist keeps its lane when the toy changes, and says so if it now stalls or won't mount.

@@ -6,7 +6,7 @@ import ./project
 import ./trial { Trial }
 
 action enter(name: Text) {
-  skip if running for name
+  restart if running for name
 
   // It asks again if someone else has replaced `last` in the meantime.
   while not project.enter(name) {
@@ -14,7 +14,12 @@ action enter(name: Text) {
     question = "There's no lane free for {name}."
     if not await toasts.show_with_button(question, "Replace {last}") { return }
 
-    // A lane may have come free while the question was showing.
+    // The toy may have changed, or a lane come free, while the question was showing.
+    if project.trial_of(name)?.outcome is some(:refused(_)) {
+      toasts.show("{name} no longer mounts in your toy.")
+      return
+    }
+
     if project.enter(name) { return }
     project.withdraw(last)
   }
