@@ -118,3 +118,15 @@ test "a motor that won't mount can't be entered" {
   open_shelf(tab, "refused")
   expect tab.count(css("tbody [aria-pressed]")) == 0
 }
+
+// A motor's name has its gear ratio in it, so correcting a data sheet can rename it.
+test "a saved finalist that has left the catalog gives up its lane" {
+  tab = open_tab("/")
+  tab.click("Race Carp 23")
+  saved = tab.stored(:local, "project") else panic("nothing was saved")
+  tab.store(:local, "project", saved.replace("Carp 15", "Carp 16"))
+  tab.reload()
+  expect tab.texts(css(".lane-2 .notice")) == ["Free lane. Press Race beside a motor."]
+  tab.click("Race Hare 10")
+  expect lanes(tab) == ["Gecko 11", "Hare 10", "Firefly 6", "Carp 23"]
+}
