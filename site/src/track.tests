@@ -130,3 +130,29 @@ test "a saved finalist that has left the catalog gives up its lane" {
   tab.click("Race Hare 10")
   expect lanes(tab) == ["Gecko 11", "Hare 10", "Firefly 6", "Carp 23"]
 }
+
+test "whatever names a save has, a motor has one lane at most, and the rest can be filled" {
+  set_time_limit(120s)
+  (saved_lanes, shown) = each(
+    (`["Ox 1","","ox 5","Ox 1"]`, ",,,"),
+    (`["Ox 5","Ox 5",null,"Ox 5"]`, "Ox 5,,,"),
+    (`[null,"Flea 10","Ox 5","Flea 10"]`, ",Flea 10,Ox 5,"),
+    (`["Ox 1","Ox 5","Ox 2","Flea 5"]`, ",Ox 5,,Flea 5"),
+  )
+  tab = open_tab("/")
+  enter(tab, "Length", "37")
+  saved = tab.stored(:local, "project") else panic("nothing was saved")
+  tab.store(
+    :local,
+    "project",
+    saved.replace(`["Gecko 11","Carp 15","Firefly 6",null]`, saved_lanes),
+  )
+  expect lanes(tab).join(",") == shown
+  for name in ["Carp 23", "Hare 10", "Gecko 11", "Carp 15"][..lanes(tab)
+      .count(lane => lane == "")] {
+    tab.click("Race {name}")
+  }
+
+  tab.reload()
+  expect Set.of(finalists(tab)).size == 4 and tab.value("Length") == "37.0"
+}
