@@ -47,7 +47,8 @@ value that's handed to the page, so that the page shows it is only tested. The f
   can't take a match's bill past your top price times your number of toys. The distance and time
   that the filters judge are only tested, and so is turning a slider into a limit. (wishes.stet)
 - **A motor gets a lane whenever one is free, and never a second.** Entering or withdrawing it leaves
-  the other finalists in their lanes. (lineup.stet)
+  the other finalists in their lanes. Reading a save frees just the lanes whose motor isn't in the
+  catalog, or is in an earlier lane too. (lineup.stet)
 
 ## What's only tested
 

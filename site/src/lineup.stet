@@ -39,6 +39,29 @@ pub fn Lineup.withdraw(edit self, name: Str) {
   if @lane_of(name) is some(lane) { @lanes[lane] = none }
 }
 
+// A save may be older than the catalog, or have been written by hand.
+pub fn Lineup.limited_to(self, names: [Text]) -> Lineup {
+  // A lane that's taken has a real motor in it, which was there before and is nowhere else.
+  claim every at in 0..lane_count {
+    if result.lanes[at] is some(name) {
+      names.has(name)
+        and @lanes[at] == name
+        and every other in 0..at { result.lanes[other] != name }
+    }
+  }
+
+  // No real finalist is lost.
+  claim every name in names {
+    if @lane_of(name) is some(at) { result.lanes[at] == name }
+  }
+
+  lanes = List.filled_by(lane_count, at => {
+    name = try @lanes[at]
+    if names.has(name) and @lane_of(name) == at { some(name) } else { none }
+  })
+  Lineup { lanes }
+}
+
 test "a motor takes the first free lane, and only one" {
   var lineup = Lineup { lanes: ["a", none, "b", none] }
   expect lineup.enter("c") and lineup.enter("c")

@@ -18,7 +18,12 @@ data Saved {
 
 Saved is Json
 
-live store = storage.slot("project", Saved { toy: Example.duckling.toy() })
+fn read_save(text: Str) -> Saved? {
+  saved = try json.try_decode<Saved>(text)
+  Saved { ..saved, lineup: saved.lineup.limited_to(catalog.motors.map(motor => motor.name)) }
+}
+
+live store = storage.slot("project", Saved { toy: Example.duckling.toy() }, from_text: read_save)
 
 pub live toy = @store.value.toy
 pub live toys = @store.value.toys
