@@ -61,6 +61,26 @@ test "a refused motor opens on its nearest miss, and says what it needs" {
   expect tab.count(css(".way")) == 8 and tab.count(css(".way.works")) == 0
 }
 
+// Gecko 5 has to stand on end in the robot, and its axle is 25 mm from one end and 8 from the
+// other.
+test "a motor that scrapes every way opens on the way that needs the least wheels" {
+  tab = open_tab("/")
+  tab.click("Robot")
+  enter(tab, "Wheel diameter, mm", "15")
+  open_sheet(tab, "Gecko 5")
+  expect tab.texts(css(".fit"))
+    == ["This way, the casing would scrape the floor. It needs wheels larger than 16 mm."]
+}
+
+test "a motor that's too big every way opens on the way that most nearly fits" {
+  tab = open_tab("/")
+  tab.click("Robot")
+  enter(tab, "Width", "13.5")
+  open_sheet(tab, "Gecko 5")
+  expect tab.texts(css(".fit"))
+    == ["This way, it needs 12.5 × 14 × 33 mm, and your cavity is 21 × 13.5 × 38 mm."]
+}
+
 test "the wheel's arrow turns the way that the orientation would drive" {
   tab = open_tab("/")
   tab.click("About Hare 10")
