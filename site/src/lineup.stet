@@ -59,6 +59,7 @@ pub fn Lineup.limited_to(self, names: [Text]) -> Lineup {
     name = try @lanes[at]
     if names.has(name) and @lane_of(name) == at { some(name) } else { none }
   })
+
   Lineup { lanes }
 }
 

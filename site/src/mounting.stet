@@ -1,7 +1,7 @@
 // The ways in which a motor can go into a toy.
-import ./geometry { Orientation, Vector, cross, direction, orientations, rotated }
+import ./geometry { Block, Orientation, Vector, cross, direction, orientations, rotated }
 import ./motor { Casing }
-import ./toy { Toy }
+import ./toy { Diameter, Toy }
 
 // What rules an orientation out. They're checked in this order, so a later one is a nearer miss.
 pub table Fault   | label: Str {
@@ -105,4 +105,42 @@ spec fn clears_floor(casing: Casing, orientation: Orientation, toy: Toy) -> Bool
 pub proof fn too_big_means_too_big(casing: Casing, toy: Toy, other: Orientation) {
   require fault_of(casing, best_orientation(casing, toy), toy) == :too_big
   claim not (drives_forward(casing, other) and fits_cavity(casing, other, toy))
+}
+
+// If a motor is refused for scraping, no wheels will do that aren't as large as its sheet asks for.
+pub proof fn no_smaller_wheels_would_do(
+  casing: Casing,
+  toy: Toy,
+  wheel: Diameter,
+  other: Orientation,
+) {
+  spec shown = best_orientation(casing, toy)
+  spec changed = Toy { ..toy, wheel }
+
+  require fault_of(casing, shown, toy) == :scrapes
+
+  claim if is_sound(casing, other, changed) { is_sound(casing, shown, changed) }
+}
+
+// If it's too big, no way that drives forward would fit with fewer millimeters added to the cavity.
+pub proof fn no_smaller_cavity_would_do(
+  casing: Casing,
+  toy: Toy,
+  cavity: Block,
+  other: Orientation,
+) {
+  spec shown = best_orientation(casing, toy)
+  spec asked = shown.turn(casing.block)
+
+  require fault_of(casing, shown, toy) == :too_big
+    and cavity.length >= toy.cavity.length
+    and cavity.width >= toy.cavity.width
+    and cavity.height >= toy.cavity.height
+
+  claim if drives_forward(casing, other) and fits_cavity(casing, other, Toy { ..toy, cavity }) {
+    cavity.length.units + cavity.width.units + cavity.height.units
+      >= max(asked.length.units, toy.cavity.length.units)
+        + max(asked.width.units, toy.cavity.width.units)
+        + max(asked.height.units, toy.cavity.height.units)
+  }
 }
