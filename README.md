@@ -27,8 +27,10 @@ value that's handed to the page, so that the page shows it is only tested. The f
 - **A motor is offered only in an orientation that fits the cavity, puts the key on an allowed side,
   drives forward and clears the floor.** It's said not to mount only if none of its 24 orientations
   does all that. The reason that's given is the first rule broken by the orientation that comes
-  nearest, so "Too big" means that none which drives forward fits. The claims describe this with
-  vectors, apart from the code's own tables. (geometry.stet, mounting.stet, trial.stet)
+  nearest, so "Too big" means that none which drives forward fits. That orientation is then the one
+  that would fit with the fewest millimeters added to the cavity, though it may still break a later
+  rule. If the motor scrapes, it's the one that needs the smallest wheels. The claims describe this
+  with vectors, apart from the code's own tables. (geometry.stet, mounting.stet, trial.stet)
 - **The words for a posture and a key, such as "Upside down" and "in front", say where the motor and
   its key really point.** No two orientations with the axle across the toy share their words, and no
   two sides do. (words.stet)

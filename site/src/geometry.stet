@@ -99,6 +99,12 @@ pub fn Orientation.face_at(self, side: Side) -> Side {
 
 // The room that a block takes up once it has been turned.
 pub fn Orientation.turn(self, block: Block) -> Block {
+  spec corner =
+    rotated(self, Vector { x: block.length.units, y: block.width.units, z: block.height.units })
+  claim result.length.units == corner.x.abs()
+    and result.width.units == corner.y.abs()
+    and result.height.units == corner.z.abs()
+
   Block {
     length: block.extent(@face_at(:front).axis),
     width: block.extent(@face_at(:left).axis),

@@ -1,5 +1,5 @@
 // The ways in which a motor can go into a toy.
-import ./geometry { Block, Orientation, Vector, cross, direction, orientations, rotated }
+import ./geometry { Block, Mm, Orientation, Vector, cross, direction, orientations, rotated }
 import ./motor { Casing }
 import ./toy { Diameter, Toy }
 
@@ -43,10 +43,28 @@ pub fn best_orientation(casing: Casing, toy: Toy) -> Orientation {
     }
   }
 
+  claim every other: Orientation {
+    nearness(casing, other, toy) <= nearness(casing, result, toy)
+  }
+
   tried = orientations()
   if tried.first_where(way => fault_of(casing, way, toy) is none) is some(sound) { return sound }
-  tried.max_by(way => fault_of(casing, way, toy).map(fault => Int(fault)) else 0)
-    else panic("there are 24 orientations")
+  tried.max_by(way => nearness(casing, way, toy)) else panic("there are 24 orientations")
+}
+
+// Of two misses with the same fault, the nearer takes the smaller change to the toy.
+fn nearness(casing: Casing, way: Orientation, toy: Toy) -> (Int, Int) {
+  fault = fault_of(casing, way, toy) else return (Fault.all.size, 0)
+  (room, cavity) = (way.turn(casing.block), toy.cavity)
+  needed: Mm = match fault {
+    :too_big => max(room.length, cavity.length)
+      + max(room.width, cavity.width)
+      + max(room.height, cavity.height)
+    :scrapes => casing.reach(way.face_at(:bottom))
+    else => 0.0
+  }
+
+  (Int(fault), -needed.units)
 }
 
 // The rule for offering a motor, stated as geometry and apart from the checks above.
@@ -120,6 +138,12 @@ pub proof fn no_smaller_wheels_would_do(
   require fault_of(casing, shown, toy) == :scrapes
 
   claim if is_sound(casing, other, changed) { is_sound(casing, shown, changed) }
+
+  prove nearness(casing, other, toy) <= nearness(casing, shown, toy)
+  if fault_of(casing, other, changed) is none {
+    prove fault_of(casing, other, toy) == :scrapes
+    prove fault_of(casing, shown, changed) is none
+  }
 }
 
 // If it's too big, no way that drives forward would fit with fewer millimeters added to the cavity.
@@ -143,4 +167,7 @@ pub proof fn no_smaller_cavity_would_do(
         + max(asked.width.units, toy.cavity.width.units)
         + max(asked.height.units, toy.cavity.height.units)
   }
+
+  prove nearness(casing, other, toy) <= nearness(casing, shown, toy)
+  prove if drives_forward(casing, other) { fault_of(casing, other, toy) == :too_big }
 }
