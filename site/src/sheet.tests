@@ -149,3 +149,13 @@ test "a key in a side is drawn there, and is behind the wheel only if that reach
     tab.click("Close")
   }
 }
+
+// Flea 5 is 10 mm tall, and stands on the floor of a cavity that's 38 mm tall.
+test "a key underneath is drawn to just below the toy" {
+  tab = open_tab("/")
+  tab.click("Robot")
+  open_sheet(tab, "Flea 5")
+  tab.click(css(".way:nth-child(3)"))
+  outline = tab.attribute(css("[data-viewpoint=side] .key"), "d") else panic("there's no key")
+  expect outline.cut('c').0 == "M0 -0.6H10"
+}
