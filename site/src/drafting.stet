@@ -67,8 +67,13 @@ table angle_of(viewpoint: Viewpoint, side: Side) -> Int? {
 // The key's shaft goes from the middle of the motor to just outside the toy.
 pub fn Drawing.key_length(self) -> F64 {
   body = @motor.around(@cavity)
-  is_level = @key_angle is some(0 | 180)
-  5.0 + (if is_level { body.width / 2.0 } else { @motor.center().1 - body.y })
+  inside = match @key_angle {
+    some(90) => body.y + body.height - @motor.center().1
+    some(270) => @motor.center().1 - body.y
+    else => body.width / 2.0
+  }
+
+  inside + 5.0
 }
 
 // What the picture has to show, with a margin for the key. The margin doesn't depend on where the
