@@ -1,5 +1,5 @@
 import test_tabs { css, open_tab }
-import ./reading { names, open_shelf, shelf_counts }
+import ./reading { enter, names, open_shelf, shelf_counts }
 
 with test_tabs
 
@@ -28,6 +28,22 @@ test "the top of a slider lets through a motor that's off its scale" {
   expect not names(tab).has("Carp 23")  // It comes to ¥8.30 a toy.
   tab.type("Most price", "800")
   expect names(tab).has("Carp 23")
+}
+
+test "the price filter still tells motors apart for a run of ten samples" {
+  set_time_limit(120s)
+  tab = open_tab("/")
+  enter(tab, "Toys to make", "10")
+  limit = css("[data-measure=price] output")
+  for _ in 0..40 {
+    if tab.texts(limit) != ["Up to ¥20.00"] { tab.press_in("Most price", "left") }
+  }
+
+  // These have a minimum order of 100, at no more than ¥2 each.
+  expect names(tab) == ["Sparrow 18", "Firefly 13", "Minnow 13", "Firefly 6"]
+  tab.reload()
+  tab.press_in("Most price", "right")
+  expect tab.texts(limit) == ["Up to ¥25.00"]
 }
 
 test "filters outlast a reload, and clearing them puts the thumbs back" {
