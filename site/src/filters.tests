@@ -1,4 +1,9 @@
 import test_tabs { css, open_tab }
+import ./catalog
+import ./examples { Example }
+import ./pricing { Quantity }
+import ./toy { Toy, possible_key_sides }
+import ./trial { try_motor }
 import ./reading { enter, names, open_shelf, shelf_counts }
 
 with test_tabs
@@ -64,4 +69,50 @@ test "a histogram's bar counts its motors, and those that pass" {
   bar = "[data-measure=distance] g:nth-child(11)"
   expect tab.attribute(css("{bar} .moving"), "height") == "3"
   expect tab.attribute(css("{bar} .passing"), "height") == "2"
+}
+
+// The upper limit at each of a slider's notches but the last, which has none.
+fn limits_of(scale: Scale) -> List<Int> {
+  List.filled_by(scale.top / scale.step, at => {
+    to_band(Range { low: 0, high: at * scale.step }, scale).high else panic("it's not the last")
+  })
+}
+
+// Lists the figures for which no limit can be set between them and a third more, give or take a
+// step.
+fn out_of_reach(toy: Toy, toys: Quantity) -> List<Text> {
+  roomy = Toy { ..toy, cavity: Example.truck.toy().cavity, key_sides: possible_key_sides() }
+  trials = catalog.motors.map(motor => try_motor(motor, roomy, toys))
+  Measure.all.flat_map(measure => {
+    scale = scale_of(measure)
+    limits = limits_of(scale)
+    trials
+      .map(trial => measure.amount(trial))
+      .filter(amount => not limits.any(limit => amount <= limit <= amount * 4 / 3 + scale.step))
+      .map(amount => amount_text(measure, amount))
+  })
+}
+
+test "a limit can be set just above any motor's figure" (toy: Toy, toys: Quantity) {
+  set_time_limit(120s)
+  expect out_of_reach(toy, toys) == []
+}
+
+test "the sliders reach the dearest order, the farthest run and the slowest" {
+  duckling = Example.duckling.toy()
+  expect out_of_reach(Toy { ..duckling, weight: 1.0, wheel: 200.0, floor: :tile }, 1) == []
+
+  // Sparrow 13 barely uses up its spring at about this weight.
+  expect out_of_reach(Toy { ..duckling, weight: 73.7 }, 1) == []
+}
+
+test "each notch is a greater limit than the last, and puts both thumbs back where they were" {
+  scale = scale_of(each(Measure.all))
+  limits = limits_of(scale)
+  for at, limit in limits {
+    thumbs = Range { low: at * scale.step, high: at * scale.step }
+    band = Band { low: limit, high: limit }
+    expect to_band(thumbs, scale) == band and to_thumbs(band, scale) == thumbs
+    expect at == 0 or limits[at - 1] < limit
+  }
 }
