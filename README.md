@@ -90,6 +90,7 @@ value that's handed to the page, so that the page shows it is only tested. The f
 - Winding effort is the torque of the key's last turn.
 - Prices are in yuan. The price per toy is the whole order divided among the toys and rounded up, so
   it counts the spare motors in a minimum order.
+- The filters' sliders go evenly up to 20 m, 80 s and ¥8, and by ever larger round numbers after that.
 - On a full track, a new finalist may replace the one in the last lane. If that one has been replaced
   by the time you answer, you're asked again, and if the new one no longer mounts, you're told.
 - The page holds one toy. If an example or an Undo replaces your own, an Undo stays on offer until

@@ -6,16 +6,36 @@ import ./trial { Meters, Seconds }
 import ./wishes { Band, Measure, Wishes }
 import ./words
 
-const bars = 20
+const even_bars = 20
 
-// `top` and `step` are in the units of Measure.amount.
-data Scale { label: Text, top: Int, step: Int }
+const round_amounts: List<Int> = [10, 100, 1000, 10_000, 100_000].flat_map(
+  power => [10, 12, 15, 20, 25, 30, 40, 50, 60, 80].map(digits => digits * power)
+)
+
+// A slider's positions go by `step` from 0 to `top`. Up to `even_top`, a position is an amount, in
+// the units of Measure.amount. The notches after that go by ever larger round numbers, since a
+// small order or large wheels take a motor's figures far beyond the usual.
+data Scale { label: Text, even_top: Int, top: Int, step: Int }
 
 table scale_of(measure: Measure) -> Scale {
-  :distance => Scale { label: "Distance", top: 2000, step: 25 }
-  :time     => Scale { label: "Running time", top: 800, step: 10 }
-  :effort   => Scale { label: "Winding effort", top: 100, step: 1 }
-  :price    => Scale { label: "Price per toy", top: 800, step: 5 }
+  :distance => Scale { label: "Distance", even_top: 2000, top: 2300, step: 25 }
+  :time     => Scale { label: "Running time", even_top: 800, top: 840, step: 10 }
+  :effort   => Scale { label: "Winding effort", even_top: 100, top: 100, step: 1 }
+  :price    => Scale { label: "Price per toy", even_top: 800, top: 1000, step: 5 }
+}
+
+fn Scale.far_amounts(self) -> List<Int> {
+  round_amounts.filter(amount => amount > @even_top)[..(@top - @even_top) / @step]
+}
+
+fn Scale.amount_at(self, position: Int) -> Int {
+  if position <= @even_top { return position }
+  @far_amounts()[(position - @even_top) / @step - 1]
+}
+
+fn Scale.position_of(self, amount: Int) -> Int {
+  if amount <= @even_top { return amount }
+  @even_top + @step * @far_amounts().count(far => far <= amount)
 }
 
 fn amount_text(measure: Measure, amount: Int) -> Text {
@@ -81,25 +101,33 @@ view Filter(measure: Measure, band: Band) {
   </div>
 }
 
-// The top of a slider means no limit, so that a motor which is off the scale can still be offered.
+// The top of a slider means no limit.
 fn to_band(thumbs: Range, scale: Scale) -> Band {
-  Band { low: thumbs.low, high: if thumbs.high < scale.top { thumbs.high } else { none } }
+  Band {
+    low: scale.amount_at(thumbs.low),
+    high: if thumbs.high < scale.top { scale.amount_at(thumbs.high) } else { none },
+  }
 }
 
 fn to_thumbs(band: Band, scale: Scale) -> Range {
-  Range { low: band.low, high: max(band.low, band.high else scale.top) }
+  low = scale.position_of(band.low)
+  Range { low, high: max(low, band.high.map(high => scale.position_of(high)) else scale.top) }
 }
 
-fn bar_of(measure: Measure, amount: Int) -> Int {
-  min(amount * bars / scale_of(measure).top, bars - 1)
+fn bar_count(scale: Scale) -> Int { scale.top * even_bars / scale.even_top }
+
+fn bar_of(scale: Scale, amount: Int) -> Int {
+  min(scale.position_of(amount) * even_bars / scale.even_top, bar_count(scale) - 1)
 }
 
 // The solid part of each bar is the motors that pass all four filters.
 view Histogram(measure: Measure) {
+  scale = scale_of(measure)
+  bars = bar_count(scale)
   moving = project.trials.filter(trial => trial.outcome.moves())
   offered = moving.filter(trial => project.wishes.shelf_of(trial) == :offered)
-  moving_bars = moving.map(trial => bar_of(measure, measure.amount(trial)))
-  offered_bars = offered.map(trial => bar_of(measure, measure.amount(trial)))
+  moving_bars = moving.map(trial => bar_of(scale, measure.amount(trial)))
+  offered_bars = offered.map(trial => bar_of(scale, measure.amount(trial)))
   totals = List.filled_by(bars, bar => moving_bars.count(other => other == bar))
   tallest = max(totals.max() else 0, 4)
 

@@ -27,12 +27,12 @@ test "the four filters narrow the matches together" {
   expect names(tab).size == 21 and not names(tab).has("Gecko 13")
 }
 
-test "the top of a slider lets through a motor that's off its scale" {
+test "the top of a slider means no limit" {
   tab = open_tab("/")
   tab.type("Most price", "795")
   expect not names(tab).has("Carp 23")  // It comes to ¥8.30 a toy.
-  tab.type("Most price", "800")
-  expect names(tab).has("Carp 23")
+  tab.type("Most price", "1000")
+  expect names(tab).has("Carp 23") and tab.texts(css("[data-measure=price] output")) == ["Any"]
 }
 
 test "the price filter still tells motors apart for a run of ten samples" {
