@@ -156,3 +156,7 @@ test "whatever names a save has, a motor has one lane at most, and the rest can 
   tab.reload()
   expect Set.of(finalists(tab)).size == 4 and tab.value("Length") == "37.0"
 }
+
+test "the track says what its gauges are, without a mouse to hover over them" {
+  expect open_tab("/").is_visible("Bars show the spring left")
+}
