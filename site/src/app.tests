@@ -177,6 +177,15 @@ test "no column of the table is cut off on a tablet or a small laptop" {
   }
 }
 
+// The tray's tips only repeat the table.
+test "nothing on the page or a sheet is said only on hover" {
+  tab = open_tab("/")
+  hover_only = css("body [title], svg title, [data-tip]:not(.tray *)")
+  expect tab.count(hover_only) == 0
+  open_sheet(tab, "Hare 10")
+  expect tab.count(hover_only) == 0
+}
+
 test "random use never breaks the page" {
   set_time_limit(120s)
   tab = open_tab("/")
