@@ -14,7 +14,7 @@ test "ten seconds in, each toy is drawn where it has got to" {
   expect left_of(tab, ".lane-1 .toy").is_near(43.1, 0.1)  // The ruler is 12 m long.
   expect left_of(tab, ".lane-2 .toy").is_near(51.5, 0.1)
   expect left_of(tab, ".lane-2 .footprint:nth-of-type(10)").is_near(51.5, 0.1)
-  expect tab.texts(css("small.key")) == ["A dot for every 1 s"]
+  expect tab.texts(css(".lane .keys small")).last() == "A dot for every 1 s"
   trail = tab.attribute(css(".lane-2 .trail"), "style") else panic("it has no style")
   expect trail.contains("{left_of(tab, ".lane-2 .toy")}%")
 

@@ -47,7 +47,7 @@
 .gauges { display: flex; gap: 0.4rem; align-items: center; font-variant-numeric: tabular-nums; }
 .gauges progress { width: 3.2rem; height: 0.35rem; }
 
-.key { align-self: end; font-size: 0.72rem; }
+.keys small { display: block; font-size: 0.72rem; line-height: 1.3; }
 .ruler { grid-column: -2; height: 1.3rem; color: var(--muted-foreground); font-size: 0.72rem; }
 
 .ruler span {
@@ -61,6 +61,6 @@
 @media (max-width: 46rem) {
   .lane { --toy-width: 3rem; grid-template-columns: 1fr; }
   .nameplate { display: flex; flex-wrap: wrap; gap: 0 0.5rem; align-items: baseline; }
-  .key { order: 1; }
+  .keys { order: 1; }
   .ruler { font-size: 0.62rem; }
 }

@@ -31,7 +31,10 @@ pub view Track() {
     }
   </ol>
   <div class="lane" aria-hidden="true">
-    <small class="key muted">"A dot for every {race.beat} s"</small>
+    <div class="keys muted">
+      <small>"Bars show the spring left"</small>
+      <small>"A dot for every {race.beat} s"</small>
+    </div>
     <div class="course ruler">
       for at, mark in race.ruler.marks() key at {
         <span style.left="{percent(mark)}%">"{mark} m"</span>
@@ -62,11 +65,7 @@ view Nameplate(entrant: Entrant) {
 
 view Gauges(name: Str, now: Sample) {
   <small class="gauges">
-    <progress
-      aria-label="Spring left in {name}"
-      title="Spring left"
-      value={1.0 - now.unwound}
-    ></progress>
+    <progress aria-label="Spring left in {name}" value={1.0 - now.unwound}></progress>
     <span class="odometer">"{to_meters(now.meters)} m"</span>
   </small>
 }
