@@ -12,7 +12,11 @@ pub type Seconds = Decimal(1)
 
 pub type Outcome = refused(Fault) | mounted(Launch)
 
-pub fn Outcome.moves(self) -> Bool { self is :mounted(launch) and launch.moves }
+pub fn Outcome.moves(self) -> Bool {
+  claim result == (self is :mounted(:clean | :wheelspin))
+
+  self is :mounted(launch) and launch.moves
+}
 
 pub fn Outcome.label(self) -> Text {
   match self {
