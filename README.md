@@ -19,6 +19,21 @@ Your toy, filters and finalists are saved in the browser.
     stet prove
     stet release        # writes the site to site/dist
 
+## Questions for the owner
+
+Please settle the first before a release.
+
+1. **Should a motor be offered if its key comes out behind a wheel?** It is today, since that side is
+   allowed, and only its sheet warns that it takes a removable key and a hole. That's all 12 of the
+   truck's matches, and 8 of the duckling's 23. They could be marked in the table, or refused.
+2. **Should the price filter allow for ordering extra to reach a break?** Today it doesn't, and only
+   the sheet suggests that. For 9,999 toys, "Up to ¥0.95" hides Firefly 9 at ¥1.01, though 10,000 of
+   them would come to ¥0.93 per toy.
+3. **Should a motor that barely starts get a warning?** Today any torque that's enough is a "Clean
+   start", though the figures for the floors and gears are made up.
+4. **Should the page keep more than one toy?** Today, one that an example has replaced is gone once
+   its Undo is dismissed or the page is reloaded.
+
 ## The rules, and what's proved
 
 These are proved for any motor and toy, whenever the calculation returns. Each proof stops at the
@@ -50,7 +65,7 @@ value that's handed to the page, so that the page shows it is only tested. The f
   that the filters judge are only tested, and so is turning a slider into a limit. (wishes.stet)
 - **A motor gets a lane whenever one is free, and never a second.** Entering or withdrawing it leaves
   the other finalists in their lanes. Reading a save frees just the lanes whose motor isn't in the
-  catalog, or is in an earlier lane too. (lineup.stet)
+  catalog, or is in an earlier lane too. What Race and Replace ask for is only tested. (lineup.stet)
 
 ## What's only tested
 
@@ -63,6 +78,8 @@ value that's handed to the page, so that the page shows it is only tested. The f
   catalog, so they catch a later slip. A change that's meant has to be made in both.
 - **The floors' figures** are those in the table below. The slow simulation has its own copy.
 - **That a run goes only forward and comes to rest,** and slips just when it's marked as wheelspin.
+- **That each slider can set a limit just above any motor's figure,** in random and extreme toys.
+- **That Undo brings back whatever an example or another Undo replaced.**
 - **All that the page shows and does:** the form, the table, the sliders, the drawings, the warning
   of a key behind a wheel, the chart, the race and saving. Page tests read words, figures and shapes
   back, and compare them with answers that were worked out separately. For two toys, they compare
