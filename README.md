@@ -19,21 +19,6 @@ Your toy, filters and finalists are saved in the browser.
     stet prove
     stet release        # writes the site to site/dist
 
-## Questions for the owner
-
-Please settle the first before a release.
-
-1. **Should a motor be offered if its key comes out behind a wheel?** It is today, since that side is
-   allowed, and only its sheet warns that it takes a removable key and a hole. That's all 12 of the
-   truck's matches, and 8 of the duckling's 23. They could be marked in the table, or refused.
-2. **Should the price filter allow for ordering extra to reach a break?** Today it doesn't, and only
-   the sheet suggests that. For 9,999 toys, "Up to ¥0.95" hides Firefly 9 at ¥1.01, though 10,000 of
-   them would come to ¥0.93 per toy.
-3. **Should a motor that barely starts get a warning?** Today any torque that's enough is a "Clean
-   start", though the figures for the floors and gears are made up.
-4. **Should the page keep more than one toy?** Today, one that an example has replaced is gone once
-   its Undo is dismissed or the page is reloaded.
-
 ## The rules, and what's proved
 
 These are proved for any motor and toy, whenever the calculation returns. Each proof stops at the
@@ -98,15 +83,21 @@ value that's handed to the page, so that the page shows it is only tested. The f
 
 - A casing that would touch the floor is refused, and a key is never allowed underneath.
 - An exact fit counts, so take your tolerance off the cavity. The axle and the key may come out
-  anywhere on their sides. If a key comes out behind a wheel, the motor's sheet says so, but it's
-  still offered.
+  anywhere on their sides.
+- A key is behind a wheel if it's on the left or the right, and its center is strictly inside the
+  wheel's circle. That takes a removable key and a hole, so a motor that mounts that way is marked
+  "Key behind wheel" in its row, on whichever tab, and in its lane, and its sheet says so too. The
+  mark changes no verdict, tab, orientation, run or price. A motor that won't mount has none.
 - The toy's weight leaves out the motor, which is added. A run is the same in every orientation that
   works.
+- A motor with just enough torque is a "Clean start". The page makes no allowance for a weak spring.
 - A motor that spins its wheels but gets away is offered, with a warning. One that spins in place
   isn't.
 - Winding effort is the torque of the key's last turn.
 - Prices are in yuan. The price per toy is the whole order divided among the toys and rounded up, so
   it counts the spare motors in a minimum order.
+- The price filter judges the quote for the number of toys entered. Only the sheet suggests a larger,
+  cheaper order.
 - The filters' sliders go evenly up to 20 m, 80 s and ¥8, and by ever larger round numbers after that.
 - On a full track, a new finalist may replace the one in the last lane. If that one has been replaced
   by the time you answer, you're asked again, and if the new one no longer mounts, you're told.
