@@ -1,5 +1,5 @@
 import test_tabs { BrowserTab, css, open_tab, wait }
-import ./reading { enter }
+import ./reading { enter, shelf_counts }
 
 with test_tabs
 
@@ -115,4 +115,40 @@ test "whatever replaces her work, and wherever it was done, the newest Undo brin
   wait(10m)
   for key in ["F8", "enter"] { tab.press(key) }  // F8 goes to the newest toast's button.
   expect design(tab) == hers and design(other) == hers
+}
+
+test "a caliper's reading counts, whether it's typed or pasted" {
+  set_time_limit(120s)
+  (label, text, counts) = each(
+    ("Width", "12.50", "11 0 7 42"),
+    ("Weight without motor, g", "150.00", "9 0 21 30"),
+    ("Wheel diameter, mm", "12.000", "20 0 2 38"),
+  )
+  tab = open_tab("/")
+  if each(false, true) {
+    tab.type(label, "")
+    tab.paste(label, text)
+  } else {
+    tab.type(label, text)
+  }
+
+  tab.press("tab")
+  expect shelf_counts(tab) == counts
+  tab.reload()
+  expect shelf_counts(tab) == counts
+}
+
+test "a width that's too fine or beyond its limits is refused, whatever its zeros" {
+  set_time_limit(120s)
+  tab = open_tab("/")
+  for text in ["12.57", "12.501", "0.90", "300.10", "12.50000000000000000000001"] {
+    tab.type("Width", text)
+    expect tab.is_visible("Enter from 1 to 300 mm, to a tenth.")
+    tab.press("tab")
+    expect tab.value("Width") == "18.0" and shelf_counts(tab) == "23 0 7 30"
+  }
+
+  enter(tab, "Width", "300.00")
+  tab.reload()
+  expect tab.value("Width") == "300.0"
 }
