@@ -1,4 +1,5 @@
-import test_tabs { BrowserTab, css, open_tab, wait }
+import random
+import test_tabs { BrowserTab, css, open_blank_tab, open_tab, wait }
 import ./reading { enter, shelf_counts }
 
 with test_tabs
@@ -151,4 +152,55 @@ test "a width that's too fine or beyond its limits is refused, whatever its zero
   enter(tab, "Width", "300.00")
   tab.reload()
   expect tab.value("Width") == "300.0"
+}
+
+// Each field that goes by tenths, with its limits in tenths.
+const decimal_fields: List<(Text, Int, Int)> = [
+  ("Length", 10, 3000),
+  ("Width", 10, 3000),
+  ("Height", 10, 3000),
+  ("Weight without motor, g", 10, 20_000),
+  ("Wheel diameter, mm", 50, 2000),
+]
+
+fn paste_over(tab: BrowserTab, label: Str, text: Str) {
+  tab.type(label, "")
+  tab.paste(label, text)
+  tab.press("tab")
+}
+
+// The other tab shows the figure that was saved, where the first goes on showing what was typed.
+test "zeros after the tenths make no difference to any field, and any other digit is refused" {
+  set_time_limit(120s)
+  (label, least, most) = each(decimal_fields)
+  (tab, other) = (open_tab("/"), open_tab("/"))
+  var draws = random.new(most)
+  for count in [0, 1, 2, 3, 20, 500] {
+    tenths = least + draws.below(most - least)
+    (figure, zeros) = ("{tenths / 10}.{tenths % 10}", "0".repeat(count))
+    paste_over(tab, label, "{figure}{zeros}")
+    expect other.value(label) == figure
+    paste_over(tab, label, "{least / 10}.5{zeros}{1 + draws.below(9)}")
+    expect other.value(label) == figure
+  }
+}
+
+test "a figure may have a thousands comma, a decimal comma or another script's digits" {
+  set_time_limit(120s)
+  (language, text, figure) = each(
+    ("en", "1,500", "1500.0"),
+    ("en", "1,500.5", "1500.5"),
+    ("en", "1,500.50", "1500.5"),
+    ("en", "1.500", "1.5"),
+    ("en", "12,500", "48.0"),
+    ("de", "12,5", "12.5"),
+    ("de", "12,50", "12.5"),
+    ("zh-CN", "１２．５０", "12.5"),
+  )
+  tab = open_blank_tab()
+  tab.set_language(language)
+  tab.visit("/")
+  enter(tab, "Weight without motor, g", text)
+  tab.reload()
+  expect tab.value("Weight without motor, g") == figure
 }
