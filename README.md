@@ -63,6 +63,7 @@ value that's handed to the page, so that the page shows it is only tested. The f
   catalog, so they catch a later slip. A change that's meant has to be made in both.
 - **The floors' figures** are those in the table below. The slow simulation has its own copy.
 - **That a run goes only forward and comes to rest,** and slips just when it's marked as wheelspin.
+- **That a typed size or weight is used exactly,** with up to 500 zeros after its tenths.
 - **That each slider can set a limit just above any motor's figure,** in random and extreme toys.
 - **That Undo brings back whatever an example or another Undo replaced.**
 - **All that the page shows and does:** the form, the table, the sliders, the drawings, the warning
@@ -106,6 +107,9 @@ value that's handed to the page, so that the page shows it is only tested. The f
 - A finalist keeps its lane when the toy changes, and says so if it now stalls or won't mount.
 - Sizes and weights go by tenths. A cavity is 1 to 300 mm each way, a wheel 5 to 200 mm and a toy 1
   to 2,000 g, and you can make up to 1,000,000.
+- Zeros after the tenths make no difference, so 12.50 is 12.5. A finer figure is refused, and never
+  rounded. In a size or a weight, whatever the browser's language, a comma marks the thousands where
+  it can, as in 1,500, and else the decimals, as in 12,5.
 
 The floors have these made-up figures. Grip is the tires' coefficient of friction, and sink is how far
 ahead of the axle the floor pushes back on a rolling wheel.

@@ -1,36 +1,61 @@
 // The panel in which the designer describes her toy.
 import widgets/toasts
 import ./examples { Example }
+import ./geometry { Block }
 import ./pricing { Quantity }
 import ./project { set_toy }
 import ./toy { Floor, KeySide, Toy, possible_key_sides }
+import ./typed { TypedDiameter, TypedLength, TypedWeight }
+
+data Figures {
+  length: TypedLength,
+  width: TypedLength,
+  height: TypedLength,
+  weight: TypedWeight,
+  wheel: TypedDiameter,
+}
+
+fn Figures.new(toy: Toy) -> Figures {
+  Figures {
+    length: TypedLength { figure: toy.cavity.length },
+    width: TypedLength { figure: toy.cavity.width },
+    height: TypedLength { figure: toy.cavity.height },
+    weight: TypedWeight { figure: toy.weight },
+    wheel: TypedDiameter { figure: toy.wheel },
+  }
+}
+
+fn Figures.save(self) {
+  cavity = Block { length: @length.figure, width: @width.figure, height: @height.figure }
+  set_toy(Toy { ..project.toy, cavity, weight: @weight.figure, wheel: @wheel.figure })
+}
 
 // A number takes effect as it's typed. If it waited for the focus to leave, the table would shift
 // under the click that took the focus.
 pub view ToyForm(toy: Toy, toys: Quantity) {
-  var draft = toy
+  var draft = Figures(toy)
   var draft_toys = toys
 
   task follow_project {
     restart on toy, toys
 
-    (@draft, @draft_toys) = (toy, toys)
+    (@draft, @draft_toys) = (Figures(toy), toys)
   }
 
   <section class="toy" aria-label="Your toy">
     <h2>"Your toy"</h2>
     <Examples toy={toy}/>
-    <fieldset on.input={set_toy(@draft)}>
+    <fieldset on.input={@draft.save()}>
       <legend>"Motor cavity, mm"</legend>
       <div class="cavity">
-        <label>"Length" <input inputmode="decimal" value={edit @draft.cavity.length}/></label>
-        <label>"Width" <input inputmode="decimal" value={edit @draft.cavity.width}/></label>
-        <label>"Height" <input inputmode="decimal" value={edit @draft.cavity.height}/></label>
+        <label>"Length" <input inputmode="decimal" value={edit @draft.length}/></label>
+        <label>"Width" <input inputmode="decimal" value={edit @draft.width}/></label>
+        <label>"Height" <input inputmode="decimal" value={edit @draft.height}/></label>
       </div>
       <small class="limits">"Enter from 1 to 300 mm, to a tenth."</small>
     </fieldset>
     <KeySides allowed={toy.key_sides}/>
-    <div class="dial" on.input={set_toy(@draft)}>
+    <div class="dial" on.input={@draft.save()}>
       <label for="weight">"Weight without motor, g"</label>
       <input id="weight" inputmode="decimal" value={edit @draft.weight}/>
       <small class="limits">"Enter from 1 to 2,000 g, to a tenth."</small>
@@ -39,10 +64,10 @@ pub view ToyForm(toy: Toy, toys: Quantity) {
         aria-label="Adjust the weight"
         min="1"
         max="300"
-        value={edit @draft.weight}
+        value={edit @draft.weight.figure}
       />
     </div>
-    <div class="dial" on.input={set_toy(@draft)}>
+    <div class="dial" on.input={@draft.save()}>
       <label for="wheel">"Wheel diameter, mm"</label>
       <input id="wheel" inputmode="decimal" value={edit @draft.wheel}/>
       <small class="limits">"Enter from 5 to 200 mm, to a tenth."</small>
@@ -51,7 +76,7 @@ pub view ToyForm(toy: Toy, toys: Quantity) {
         aria-label="Adjust the wheels"
         min="5"
         max="80"
-        value={edit @draft.wheel}
+        value={edit @draft.wheel.figure}
       />
     </div>
     <Floors chosen={toy.floor}/>

@@ -1,0 +1,26 @@
+test "each field reads just the tenths within its limits, however many zeros follow" (zeros: u8) {
+  for tenths in [0, 9, 10, 49, 50, 125, 2000, 2001, 3000, 3001, 20_000, 20_001] {
+    text = "{tenths / 10}.{tenths % 10}{"0".repeat(zeros)}"
+    wanted = [within(tenths, 10, 3000), within(tenths, 10, 20_000), within(tenths, 50, 2000)]
+    expect units_in(text) == wanted
+    expect units_in("{text}1") == [none, none, none]
+  }
+}
+
+test "a comma or a stray character never turns into some other figure" {
+  text = each("0,500", "12,500", "1,500,0", "1.5,0", "1,5.0", "1,50.0", "12²", "1 2", ",", "")
+  expect units_in(text) == [none, none, none]
+}
+
+// What a size, the weight and the wheel would each make of `text`, in tenths.
+fn units_in(text: Str) -> List<Int?> {
+  [
+    TypedLength.read(text)?.figure.units,
+    TypedWeight.read(text)?.figure.units,
+    TypedDiameter.read(text)?.figure.units,
+  ]
+}
+
+fn within(tenths: Int, least: Int, most: Int) -> Int? {
+  if least <= tenths <= most { tenths } else { none }
+}
