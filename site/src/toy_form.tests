@@ -204,3 +204,43 @@ test "a figure may have a thousands comma, a decimal comma or another script's d
   tab.reload()
   expect tab.value("Weight without motor, g") == figure
 }
+
+const weight_dial: (Text, Text) = ("Weight without motor, g", "Adjust the weight")
+const wheel_dial: (Text, Text) = ("Wheel diameter, mm", "Adjust the wheels")
+
+// Enters a figure, presses a key on its slider, and returns the figure that the field then shows.
+fn nudge(tab: BrowserTab, dial: (Text, Text), from: Str, key: Str) -> F64 {
+  paste_over(tab, dial.0, from)
+  tab.press_in(dial.1, key)
+  tab.value(dial.0).to_float() else panic("the field has no figure")
+}
+
+test "an arrow nudges a heavy toy's weight, and a light one's by a gram" {
+  tab = open_tab("/")
+  expect 405.0 <= nudge(tab, weight_dial, "450", "left") < 450.0
+  expect 450.0 < nudge(tab, weight_dial, "450", "right") <= 495.0
+  expect nudge(tab, weight_dial, "48", "left") == 47.0
+  expect nudge(tab, weight_dial, "48", "right") == 49.0
+  expect nudge(tab, weight_dial, "48", "home") == 1.0
+  expect nudge(tab, weight_dial, "48", "end") == 2000.0
+}
+
+test "an arrow nudges a large wheel, and stops at the field's limit" {
+  tab = open_tab("/")
+  expect 108.0 <= nudge(tab, wheel_dial, "120", "left") < 120.0
+  expect 120.0 < nudge(tab, wheel_dial, "120", "right") <= 132.0
+  expect nudge(tab, wheel_dial, "200", "right") == 200.0
+  expect nudge(tab, wheel_dial, "28", "home") == 5.0
+  expect nudge(tab, wheel_dial, "28", "end") == 200.0
+}
+
+test "a typed figure stays as it is while the focus passes through its slider" {
+  tab = open_tab("/")
+  tab.type(weight_dial.0, "450.5")
+  tab.press("tab")
+  expect tab.is_focused(weight_dial.1)
+  tab.press("tab")
+  expect tab.value(weight_dial.0) == "450.5"
+  tab.reload()
+  expect tab.value(weight_dial.0) == "450.5"
+}
