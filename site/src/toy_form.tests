@@ -244,3 +244,34 @@ test "a typed figure stays as it is while the focus passes through its slider" {
   tab.reload()
   expect tab.value(weight_dial.0) == "450.5"
 }
+
+test "from any figure, an arrow moves it a little that way, unless it's at the limit" {
+  set_time_limit(120s)
+  (dial, least, usual, most) = each((weight_dial, 10, 3000, 20_000), (wheel_dial, 50, 800, 2000))
+  (key, sign, limit) = each(("left", -1.0, least), ("right", 1.0, most))
+  var draws = random.new(limit)
+  edges: List<Int> = [least, least + 1, usual - 1, usual, usual + 1, most - 1, most]
+  tab = open_tab("/")
+  for tenths in edges + List.filled_by(8, _ => least + draws.below(most - least)) {
+    from = F64(tenths) / 10.0
+    moved = (nudge(tab, dial, "{from}", key) - from) * sign
+    expect if tenths == limit { moved == 0.0 } else { 0.0 < moved <= max(from / 10.0, 2.0) }
+  }
+}
+
+test "an arrow starts from the figure that's shown, whatever changed it last" {
+  set_time_limit(120s)
+  (tab, other) = (open_tab("/"), open_tab("/"))
+  _ = nudge(tab, weight_dial, "450", "right")
+  match each("another tab", "an example", "a refused entry") {
+    "another tab" => enter(other, weight_dial.0, "95")
+    "an example" => tab.click("Truck")
+    else => {
+      paste_over(tab, weight_dial.0, "95")
+      tab.type(weight_dial.0, "4500")
+    }
+  }
+
+  tab.press_in(weight_dial.1, "right")
+  expect tab.value(weight_dial.0) == "96.0" and other.value(weight_dial.0) == "96.0"
+}
