@@ -51,6 +51,10 @@ value that's handed to the page, so that the page shows it is only tested. The f
 - **A motor gets a lane whenever one is free, and never a second.** Entering or withdrawing it leaves
   the other finalists in their lanes. Reading a save frees just the lanes whose motor isn't in the
   catalog, or is in an earlier lane too. What Race and Replace ask for is only tested. (lineup.stet)
+- **From any weight or wheel, one step of its slider moves the figure that way, by at most 10% or 2 g
+  or mm,** whichever is larger, and stays put only at the field's limit. The sliders end at those
+  limits. Up to 300 g and 80 mm they go by ones, which takes at least half of each. That an arrow key
+  makes one step, from the figure that's shown, is only tested. (dial.stet)
 
 ## What's only tested
 
@@ -99,6 +103,8 @@ value that's handed to the page, so that the page shows it is only tested. The f
   it counts the spare motors in a minimum order.
 - The price filter judges the quote for the number of toys entered. Only the sheet suggests a larger,
   cheaper order.
+- The weight's slider goes by 10 g above 300 g, and the wheel's by 2 mm above 80 mm. A typed figure
+  stays exactly as it is until its slider is moved.
 - The filters' sliders go evenly up to 20 m, 80 s and ¥8, and by ever larger round numbers after that.
 - On a full track, a new finalist may replace the one in the last lane. If that one has been replaced
   by the time you answer, you're asked again, and if the new one no longer mounts, you're told.

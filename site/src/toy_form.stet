@@ -1,10 +1,11 @@
 // The panel in which the designer describes her toy.
 import widgets/toasts
+import ./dial { Dial }
 import ./examples { Example }
-import ./geometry { Block }
+import ./geometry { Block, Mm }
 import ./pricing { Quantity }
 import ./project { set_toy }
-import ./toy { Floor, KeySide, Toy, possible_key_sides }
+import ./toy { Floor, Grams, KeySide, Toy, possible_key_sides }
 import ./typed { TypedDiameter, TypedLength, TypedWeight }
 
 data Figures {
@@ -59,24 +60,24 @@ pub view ToyForm(toy: Toy, toys: Quantity) {
       <label for="weight">"Weight without motor, g"</label>
       <input id="weight" inputmode="decimal" value={edit @draft.weight}/>
       <small class="limits">"Enter from 1 to 2,000 g, to a tenth."</small>
-      <input
-        type="range"
+      <Slider
         aria-label="Adjust the weight"
-        min="1"
-        max="300"
-        value={edit @draft.weight.figure}
+        aria-valuetext="{toy.weight} g"
+        dial={:weight}
+        tenths={toy.weight.units}
+        on.slide={@draft.weight.figure = Grams(value)}
       />
     </div>
     <div class="dial" on.input={@draft.save()}>
       <label for="wheel">"Wheel diameter, mm"</label>
       <input id="wheel" inputmode="decimal" value={edit @draft.wheel}/>
       <small class="limits">"Enter from 5 to 200 mm, to a tenth."</small>
-      <input
-        type="range"
+      <Slider
         aria-label="Adjust the wheels"
-        min="5"
-        max="80"
-        value={edit @draft.wheel.figure}
+        aria-valuetext="{toy.wheel} mm"
+        dial={:wheel}
+        tenths={toy.wheel.units}
+        on.slide={@draft.wheel.figure = Mm(value)}
       />
     </div>
     <Floors chosen={toy.floor}/>
@@ -86,6 +87,17 @@ pub view ToyForm(toy: Toy, toys: Quantity) {
       <small class="limits">"Enter a whole number from 1 to 1,000,000."</small>
     </div>
   </section>
+}
+
+view Slider(dial: Dial, tenths: Int, on.slide: Int, ...input) {
+  <input
+    type="range"
+    min={dial.least}
+    max={dial.top()}
+    value={dial.position_of(tenths)}
+    on.input={on.slide(dial.figure_at(value))}
+    ...
+  />
 }
 
 // Whenever her own work is replaced, even by an Undo, it's offered back until she turns that down.

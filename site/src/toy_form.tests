@@ -275,3 +275,32 @@ test "an arrow starts from the figure that's shown, whatever changed it last" {
   tab.press_in(weight_dial.1, "right")
   expect tab.value(weight_dial.0) == "96.0" and other.value(weight_dial.0) == "96.0"
 }
+
+test "a thumb follows what's typed, and a screen reader is told the figure" {
+  tab = open_tab("/")
+  for (dial, text, position, spoken) in [
+    (weight_dial, "300", "1 300 470", "300.0 g"),
+    (weight_dial, "450.5", "1 315 470", "450.5 g"),
+    (wheel_dial, "80", "5 80 140", "80.0 mm"),
+    (wheel_dial, "120", "5 100 140", "120.0 mm"),
+  ] {
+    tab.type(dial.0, text)
+    (least, top) = (tab.attribute(dial.1, "min") else "", tab.attribute(dial.1, "max") else "")
+    expect "{least} {tab.value(dial.1)} {top}" == position
+    expect tab.attribute(dial.1, "aria-valuetext") == spoken
+  }
+}
+
+test "a thumb that's dragged sets the figure as it goes" {
+  set_time_limit(120s)
+  tab = open_tab("/")
+  bounds = tab.bounding_box(wheel_dial.1)
+  tab.point_at(wheel_dial.1, bounds.width / 2.0, bounds.height / 2.0)
+  tab.pointer_down()
+  expect tab.value(wheel_dial.0) is "72.0" | "73.0"  // Halfway is between the two.
+  tab.point_at(wheel_dial.1, bounds.width - 1.0, bounds.height / 2.0)
+  expect tab.value(wheel_dial.0) == "200.0"
+  tab.pointer_up()
+  tab.reload()
+  expect tab.value(wheel_dial.0) == "200.0"
+}
