@@ -92,10 +92,3 @@ pub fn Drawing.frame(self) -> Rect {
 
   frame
 }
-
-// Whether a key on the left or the right comes out inside the circle of the wheel.
-pub fn is_key_behind_wheel(casing: Casing, orientation: Orientation, toy: Toy) -> Bool {
-  drawing = draft(casing, orientation, toy, :side)
-  (x, y) = drawing.motor.center()
-  drawing.key_angle is none and x.hypot(y) < F64(toy.wheel) / 2.0
-}

@@ -1,5 +1,6 @@
 import ./catalog
 import ./geometry { orientations }
+import ./mounting { is_key_behind_wheel }
 
 test "a key's shaft ends 5 mm outside the toy, with room in the picture for its bow" (toy: Toy) {
   for motor in catalog.motors {
@@ -11,6 +12,17 @@ test "a key's shaft ends 5 mm outside the toy, with room in the picture for its 
         expect drawing.key_length().is_near(to_edge(drawing, angle, body) + 5.0, 0.001)
         expect drawing.key_length() + 5.0 < to_edge(drawing, angle, drawing.frame())
       }
+    }
+  }
+}
+
+test "a key is said to be behind the wheel just when it's drawn inside it" (toy: Toy) {
+  for motor in catalog.motors {
+    for way in orientations().filter(way => way.left.axis == :across) {
+      drawing = draft(motor.casing, way, toy, :side)
+      (x, y) = drawing.motor.center()
+      is_inside = drawing.key_angle is none and x.hypot(y) < drawing.wheels[0].width / 2.0
+      expect is_key_behind_wheel(motor.casing, way, toy) == is_inside
     }
   }
 }

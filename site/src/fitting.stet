@@ -1,10 +1,9 @@
 // The part of a motor's sheet that shows each way it was tried.
 import icons { Icon }
 import ./blueprint { Blueprint }
-import ./drafting { is_key_behind_wheel }
 import ./geometry { Orientation, orientations }
 import ./motor { Casing }
-import ./mounting { fault_of }
+import ./mounting { fault_of, is_key_behind_wheel }
 import ./toy { Toy }
 import ./words
 

@@ -67,6 +67,24 @@ fn nearness(casing: Casing, way: Orientation, toy: Toy) -> (Int, Int) {
   (Int(fault), -needed.units)
 }
 
+// Whether a key on the left or the right has its center strictly inside the circle of the wheel.
+pub fn is_key_behind_wheel(casing: Casing, orientation: Orientation, toy: Toy) -> Bool {
+  claim if orientation.left.axis == :across { result == wheel_covers_key(casing, orientation, toy) }
+
+  // The key's distances from the axle are doubled, so that they're whole tenths, like the diameter.
+  along = (casing.reach(:front) - casing.reach(:rear)).units
+  up = (casing.reach(:top) - casing.reach(:bottom)).units
+
+  // Turning the motor about its axle doesn't change how far away the key is.
+  spec middle = twice_to_middle(casing, orientation)
+  prove if orientation.left.axis == :across {
+    middle.x * middle.x + middle.z * middle.z == along * along + up * up
+  }
+
+  orientation.side_of(casing.key_face).axis == :across
+    and along * along + up * up < toy.wheel.units * toy.wheel.units
+}
+
 // The rule for offering a motor, stated as geometry and apart from the checks above.
 pub spec fn is_sound(casing: Casing, orientation: Orientation, toy: Toy) -> Bool {
   fits_cavity(casing, orientation, toy)
@@ -117,6 +135,21 @@ spec fn clears_floor(casing: Casing, orientation: Orientation, toy: Toy) -> Bool
   }
 
   2 * min(rotated(orientation, near).z, rotated(orientation, far).z) > -toy.wheel.units
+}
+
+// The key points across the toy. Seen from the side, it's in the middle of the casing, and that's
+// less than a radius from the axle.
+pub spec fn wheel_covers_key(casing: Casing, orientation: Orientation, toy: Toy) -> Bool {
+  middle = twice_to_middle(casing, orientation)
+  rotated(orientation, direction(casing.key_face)).y != 0
+    and middle.x * middle.x + middle.z * middle.z < toy.wheel.units * toy.wheel.units
+}
+
+// Twice the way from the middle of the axle to the middle of the casing, in tenths.
+spec fn twice_to_middle(casing: Casing, orientation: Orientation) -> Vector {
+  x = casing.block.length.units - 2 * casing.axle_from_rear.units
+  z = casing.block.height.units - 2 * casing.axle_from_bottom.units
+  rotated(orientation, Vector { x, y: 0, z })
 }
 
 // A designer who is told "Too big" would gain nothing by allowing another side or larger wheels.

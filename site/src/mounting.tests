@@ -43,3 +43,11 @@ test "a casing that just touches the floor scrapes it" {
   expect nearest_fault(plain_casing, Toy { ..cart, wheel: 10.0 }) == :scrapes
   expect nearest_fault(plain_casing, Toy { ..cart, wheel: 10.1 }) is none
 }
+
+// The key is 6 mm ahead of the axle and 8 mm above it, which is 10 mm away.
+test "a key on the wheel's very rim isn't behind it, and nor is one on top" {
+  casing = Casing { ..plain_casing, axle_from_rear: 9.0, axle_from_bottom: 2.0 }
+  expect not is_key_behind_wheel(casing, as_drawn, Toy { ..cart, wheel: 20.0 })
+  expect is_key_behind_wheel(casing, as_drawn, Toy { ..cart, wheel: 20.1 })
+  expect not is_key_behind_wheel(Casing { ..casing, key_face: :top }, as_drawn, cart)
+}

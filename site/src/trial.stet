@@ -2,7 +2,9 @@
 import ./geometry { Orientation }
 import ./launch { Launch, axle_torque, launch_of, starting_torque }
 import ./motor { Motor }
-import ./mounting { Fault, best_orientation, fault_of, is_sound }
+import ./mounting {
+  Fault, best_orientation, fault_of, is_key_behind_wheel, is_sound, wheel_covers_key,
+}
 import ./pricing { Quantity, Quote, Yuan }
 import ./run { Sample, estimate }
 import ./toy { Toy }
@@ -31,6 +33,7 @@ pub data Trial {
   motor: Motor,
   orientation: Orientation,
   outcome: Outcome,
+  has_key_behind_wheel: Bool,
   meters: Meters,
   seconds: Seconds,
   quote: Quote,
@@ -55,6 +58,9 @@ pub fn try_motor(motor: Motor, toy: Toy, toys: Quantity) -> Trial {
       and fault_of(motor.casing, result.orientation, toy) == fault
   }
 
+  claim result.has_key_behind_wheel
+    == (result.outcome is :mounted(_) and wheel_covers_key(motor.casing, result.orientation, toy))
+
   claim if not result.outcome.moves() { result.meters == 0 and result.seconds == 0 }
   claim result.quote == motor.prices.quote(toys) and result.per_toy == result.quote.per_toy(toys)
 
@@ -70,6 +76,8 @@ pub fn try_motor(motor: Motor, toy: Toy, toys: Quantity) -> Trial {
     motor,
     orientation,
     outcome,
+    has_key_behind_wheel: outcome is :mounted(_)
+      and is_key_behind_wheel(motor.casing, orientation, toy),
     meters: end.map(stop => to_meters(stop.meters)) else 0,
     seconds: end.map(stop => to_seconds(stop.seconds)) else 0,
     quote,
