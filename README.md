@@ -7,7 +7,7 @@ tried in Chromium.
 1. **Describe the toy:** its cavity, the sides where the key may go, its weight, its wheels, the
    floor and how many you'll make. Or start from one of four examples.
 2. **Filter** by distance, running time, winding effort and price. Motors that are filtered out,
-   won't move or won't mount stay on tabs of their own.
+   won't move or won't mount stay on tabs of their own. One whose key is behind a wheel is marked.
 3. **Click a motor's name** for scale drawings of its orientations, a chart of its fading torque and
    its price breaks.
 4. **Press Race** on up to four motors, and let them go. You can pause the race or scrub through it.
@@ -34,6 +34,10 @@ value that's handed to the page, so that the page shows it is only tested. The f
 - **The words for a posture and a key, such as "Upside down" and "in front", say where the motor and
   its key really point.** No two orientations with the axle across the toy share their words, and no
   two sides do. (words.stet)
+- **A motor is marked "Key behind wheel" exactly when it mounts, and in the offered orientation its key
+  points left or right with its center strictly inside the wheel's circle.** The sheet's warning is
+  proved to follow the same rule. That the row, the lane and the sheet show it is only tested.
+  (mounting.stet, trial.stet)
 - **Each side but the bottom can be allowed for the key,** and allowing or forbidding one changes
   nothing else. (toy.stet)
 - **A motor that mounts is marked as stalled exactly when its torque is less than the toy needs to
@@ -70,8 +74,8 @@ value that's handed to the page, so that the page shows it is only tested. The f
 - **That a typed size or weight is used exactly,** with up to 500 zeros after its tenths.
 - **That each slider can set a limit just above any motor's figure,** in random and extreme toys.
 - **That Undo brings back whatever an example or another Undo replaced.**
-- **All that the page shows and does:** the form, the table, the sliders, the drawings, the warning
-  of a key behind a wheel, the chart, the race and saving. Page tests read words, figures and shapes
+- **All that the page shows and does:** the form, the table, the sliders, the drawings, the marks
+  for a key behind a wheel, the chart, the race and saving. Page tests read words, figures and shapes
   back, and compare them with answers that were worked out separately. For two toys, they compare
   every motor's verdict and figures in the table with what was calculated. They also try wrong
   entries, two tabs at once, narrow screens and random use.

@@ -9,6 +9,8 @@
   --brass: #e6b450;
   --go: light-dark(#1f7a52, #58c795);
   --stop: light-dark(#c8402e, #f2806e);
+  --caution: light-dark(#fdeab8, #4a3608);
+  --caution-foreground: light-dark(#6b4500, #fbd77f);
   --gutter: max(1rem, (100vw - 88rem) / 2);
 }
 

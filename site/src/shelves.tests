@@ -21,7 +21,7 @@ fn wanted_for(outcome: Outcome) -> (Text, Text, Text) {
   }
 }
 
-// A row from its verdict on, without the commas in its numbers.
+// A row from its mark or its verdict on, without the commas in its numbers.
 fn wanted_figures(trial: Trial, toys: Int) -> Text {
   (works, quote) = (trial.motor.works, trial.quote)
   (shelf, verdict, _) = wanted_for(trial.outcome)
@@ -32,7 +32,8 @@ fn wanted_figures(trial: Trial, toys: Int) -> Text {
     "¥{quote.total} | {toys} × ¥{quote.each}"
   }
 
-  "{verdict} | {run} | {works.key_torque} mN·m | {works.turns} turns | ¥{trial.per_toy} | {order}"
+  mark = if trial.has_key_behind_wheel { "Key behind wheel | " } else { "" }
+  "{mark}{verdict} | {run} | {works.key_torque} mN·m | {works.turns} turns | ¥{trial.per_toy} | {order}"
 }
 
 test "every motor is on its own shelf, with its own verdict and figures" {

@@ -1,5 +1,5 @@
 .track { display: grid; gap: 3px; margin: 0; padding: 0; list-style: none; }
-.lane { --toy-width: 3.6rem; display: grid; grid-template-columns: 11.5rem 1fr; gap: 0 0.4rem; margin: 0; }
+.lane { --toy-width: 3.6rem; display: grid; grid-template-columns: 12.5rem 1fr; gap: 0 0.4rem; margin: 0; }
 
 .entrant { display: flex; gap: 0.5rem; align-items: center; min-height: 2rem; }
 .nameplate { display: grid; flex: 1; justify-items: start; line-height: 1.25; white-space: nowrap; }
@@ -16,7 +16,7 @@
 }
 
 /* A floor is the same color in the dark, so what's written on it is too. */
-.floor { display: grid; height: 3.9rem; border-radius: 0.35rem; box-shadow: inset 0 -4px #0002; color: #2a2522; }
+.floor { display: grid; min-height: 4.5rem; border-radius: 0.35rem; box-shadow: inset 0 -4px #0002; color: #2a2522; }
 
 .notice { place-self: center start; margin-inline: 0.75rem; padding: 0.1rem 0.6rem; border-radius: 1rem; background: #fffb; font-size: 0.8rem; }
 .notice.failed { background: #a8301f; color: white; font-weight: 600; }
@@ -60,6 +60,7 @@
 
 @media (max-width: 46rem) {
   .lane { --toy-width: 3rem; grid-template-columns: 1fr; }
+  .floor { min-height: 3.9rem; }
   .nameplate { display: flex; flex-wrap: wrap; gap: 0 0.5rem; align-items: baseline; }
   .keys { order: 1; }
   .ruler { font-size: 0.62rem; }

@@ -7,6 +7,7 @@ import ./run { Run, Sample }
 import ./runner { Runner }
 import ./sheet { SheetLink }
 import ./trial { Trial, to_meters }
+import ./verdict { KeyCaution }
 import ./words
 
 pub view Track() {
@@ -56,6 +57,7 @@ view Nameplate(entrant: Entrant) {
     } else {
       <small class="muted">"{words.money(trial.per_toy)} per toy"</small>
     }
+    <KeyCaution trial={trial}/>
     if entrant.run is some(run) { <Gauges name={name} now={run.at(race.seconds)}/> }
   </div>
   <button class="ghost icon small" aria-label="Withdraw {name}" on.click={project.withdraw(name)}>

@@ -1,5 +1,6 @@
-// A badge that says how a motor did.
-import ./trial { Outcome }
+// A badge that says how a motor did, and a caution about its key.
+import icons { Icon }
+import ./trial { Outcome, Trial }
 
 pub view Verdict(outcome: Outcome) {
   <span
@@ -10,4 +11,10 @@ pub view Verdict(outcome: Outcome) {
   >
     {outcome.label()}
   </span>
+}
+
+pub view KeyCaution(trial: Trial) {
+  if trial.has_key_behind_wheel {
+    <span class="caution"><Icon name={icons.triangle_alert}/>"Key behind wheel"</span>
+  }
 }
