@@ -35,8 +35,8 @@ value that's handed to the page, so that the page shows it is only tested. The f
   its key really point.** No two orientations with the axle across the toy share their words, and no
   two sides do. (words.stet)
 - **A motor is marked "Key behind wheel" exactly when it mounts, and in the offered orientation its key
-  points left or right with its center strictly inside the wheel's circle.** The sheet's warning is
-  proved to follow the same rule. That the row, the lane and the sheet show it is only tested.
+  points left or right with its center strictly inside the wheel's circle.** The sheet asks the same
+  proved function. That the row, the lane and the sheet show the answer is only tested.
   (mounting.stet, trial.stet)
 - **Each side but the bottom can be allowed for the key,** and allowing or forbidding one changes
   nothing else. (toy.stet)
@@ -72,7 +72,7 @@ value that's handed to the page, so that the page shows it is only tested. The f
 - **The floors' figures** are those in the table below. The slow simulation has its own copy.
 - **That a run goes only forward and comes to rest,** and slips just when it's marked as wheelspin.
 - **That a typed size or weight is used exactly,** with up to 500 zeros after its tenths.
-- **That each slider can set a limit just above any motor's figure,** in random and extreme toys.
+- **That each filter can set a limit just above any motor's figure,** in random and extreme toys.
 - **That Undo brings back whatever an example or another Undo replaced.**
 - **All that the page shows and does:** the form, the table, the sliders, the drawings, the marks
   for a key behind a wheel, the chart, the race and saving. Page tests read words, figures and shapes
