@@ -5,19 +5,43 @@ web page with no server, written in Stet. Stet's pages are experimental, and thi
 tried in Chromium.
 
 1. **Describe the toy:** its cavity, the sides where the key may go, its weight, its wheels, the
-   floor and how many you'll make. Or start from one of four examples.
+   floor and how many you'll make. Or start from one of four examples. Tick any other floors that it
+   must work on, and allow for a weak spring.
 2. **Filter** by distance, running time, winding effort and price. Motors that are filtered out,
    won't move or won't mount stay on tabs of their own. One whose key is behind a wheel is marked.
-3. **Click a motor's name** for scale drawings of its orientations, a chart of its fading torque and
-   its price breaks.
+3. **Click a motor's name** for scale drawings of its orientations, its run on each floor, its spare
+   torque, a chart of its fading torque and its price breaks.
 4. **Press Race** on up to four motors, and let them go. You can pause the race or scrub through it.
 
-Your toy, filters and finalists are saved in the browser.
+Your toy, ticks, allowance, filters and finalists are saved in the browser.
 
     stet run --watch    # serves the page, and needs Node 22.15 or later
     stet test           # some tests need Chromium
     stet prove
     stet release        # writes the site to site/dist
+
+## Several floors, and a weak spring
+
+- **The floors that count** are the chosen floor and those ticked under "Must also work on". Choosing
+  another floor changes no tick.
+- **The allowance** is a whole percent from 0 to 30. A weak motor has that much less torque
+  throughout, with the same turns, gearing and unloaded speed. Its axle torque is rounded down once,
+  at the end.
+- A fresh page or an older save has no ticks and 0%. Examples, Undo and "Clear filters" leave both
+  alone.
+- **Each motor that mounts is tried on every floor that counts, with a full spring and a weak one.
+  Springs between those aren't tried,** and one of them may run farther or longer than either.
+- **Its verdict is the worst of its tries:** Stalled, then Spins in place, Wheelspin and Clean start.
+  With more than one try, any verdict but Clean start names the hardest floor where a full spring
+  gets it. If only a weak spring does, it names the hardest floor where that happens, and says "weak
+  spring".
+- A motor that moves shows its least and greatest distance and time. Sorting and the histograms go by
+  the least, and a match has every try within the filters. Winding effort is the full spring's.
+- **Spare torque** is the greatest whole percent that the spring can lose and stall on no floor that
+  counts. It may exceed 30.
+- **The track** runs on the chosen floor, with full springs unless its switch is on. A finalist that
+  won't move in some try keeps its lane, which gives its row's verdict even if it runs there. Each
+  key is drawn on the side that its row gives.
 
 ## The rules, and what's proved
 
@@ -99,7 +123,11 @@ value that's handed to the page, so that the page shows it is only tested. The f
   mark changes no verdict, tab, orientation, run or price. A motor that won't mount has none.
 - The toy's weight leaves out the motor, which is added. A run is the same in every orientation that
   works.
-- A motor with just enough torque is a "Clean start". The page makes no allowance for a weak spring.
+- A motor with just enough torque is a "Clean start".
+- A floor that's both chosen and ticked is tried once, and at 0% there's no weak spring to try.
+- The sheet's chart shows the chosen floor and a full spring, whichever springs are racing.
+- The track's switch isn't saved. The race goes back to the line when its springs change, but not
+  when a floor is ticked.
 - A motor that spins its wheels but gets away is offered, with a warning. One that spins in place
   isn't.
 - Winding effort is the torque of the key's last turn.
@@ -118,8 +146,8 @@ value that's handed to the page, so that the page shows it is only tested. The f
 - Sizes and weights go by tenths. A cavity is 1 to 300 mm each way, a wheel 5 to 200 mm and a toy 1
   to 2,000 g, and you can make up to 1,000,000.
 - Zeros after the tenths make no difference, so 12.50 is 12.5. A finer figure is refused, and never
-  rounded. In a size or a weight, whatever the browser's language, a comma marks the thousands where
-  it can, as in 1,500, and else the decimals, as in 12,5.
+  rounded. In a size or a weight, whatever the browser's language, a comma can only mark the
+  thousands, as in 1,500. So 1,50 and 12,5 are refused. A point always marks the decimals.
 
 The floors have these made-up figures. Grip is the tires' coefficient of friction, and sink is how far
 ahead of the axle the floor pushes back on a rolling wheel.
