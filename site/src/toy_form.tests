@@ -185,7 +185,7 @@ test "zeros after the tenths make no difference to any field, and any other digi
   }
 }
 
-test "a figure may have a thousands comma, a decimal comma or another script's digits" {
+test "a figure may have a thousands comma or another script's digits, but no decimal comma" {
   set_time_limit(120s)
   (language, text, figure) = each(
     ("en", "1,500", "1500.0"),
@@ -193,8 +193,13 @@ test "a figure may have a thousands comma, a decimal comma or another script's d
     ("en", "1,500.50", "1500.5"),
     ("en", "1.500", "1.5"),
     ("en", "12,500", "48.0"),
-    ("de", "12,5", "12.5"),
-    ("de", "12,50", "12.5"),
+    ("en", "1,500.00", "1500.0"),
+    ("en", "1,50", "48.0"),
+    ("en", "12,5", "48.0"),
+    ("de", "1,500", "1500.0"),
+    ("de", "1,50", "48.0"),
+    ("de", "12,5", "48.0"),
+    ("de", "12,50", "48.0"),
     ("zh-CN", "１２．５０", "12.5"),
   )
   tab = open_blank_tab()

@@ -11,29 +11,29 @@ pub data TypedDiameter { figure: Diameter }
 pub TypedLength is Shown, FromText {
   fn text(self) -> Text { "{@figure}" }
   fn read(text: Str) -> TypedLength? {
-    TypedLength { figure: try Length.of(try Mm.read(respell(text))) }
+    TypedLength { figure: try Length.of(try Mm.read(try respell(text))) }
   }
 }
 
 pub TypedWeight is Shown, FromText {
   fn text(self) -> Text { "{@figure}" }
   fn read(text: Str) -> TypedWeight? {
-    TypedWeight { figure: try Weight.of(try Grams.read(respell(text))) }
+    TypedWeight { figure: try Weight.of(try Grams.read(try respell(text))) }
   }
 }
 
 pub TypedDiameter is Shown, FromText {
   fn text(self) -> Text { "{@figure}" }
   fn read(text: Str) -> TypedDiameter? {
-    TypedDiameter { figure: try Diameter.of(try Mm.read(respell(text))) }
+    TypedDiameter { figure: try Diameter.of(try Mm.read(try respell(text))) }
   }
 }
 
 const digits = ascii_set("0123456789")
 
 // Writes a number as a program would, which a field does by itself only for the built-in numbers.
-// A comma marks the thousands where it can, as in the page's own "2,000", and else the decimals.
-fn respell(typed: Str) -> Text {
+// A comma can only mark the thousands, as in the page's own "2,000", since "1,50" may be a slip.
+fn respell(typed: Str) -> Text? {
   var text = ""
   for char in typed.chars {
     match unicode.digit_value(char) {
@@ -45,5 +45,5 @@ fn respell(typed: Str) -> Text {
 
   (before, some(after)) = text.cut(',') else return text
   marks_thousands = before.to_int() is some(1..=999) and after.skip(0, digits) == 3
-  if marks_thousands { "{before}{after}" } else { "{before}.{after}" }
+  if marks_thousands { "{before}{after}" } else { none }
 }

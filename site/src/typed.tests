@@ -12,6 +12,16 @@ test "a comma or a stray character never turns into some other figure" {
   expect units_in(text) == [none, none, none]
 }
 
+test "a comma is taken just where it marks the thousands" {
+  digits = each("15", "125", "150", "1500", "2000")
+  decimals = each("", ".0", ".00")
+  for at in 0..=digits.size {
+    text = "{digits[..at]},{digits[at..]}{decimals}"
+    weight = if digits.size == 4 and at == 1 { "{digits}0".to_int() } else { none }
+    expect units_in(text) == [none, weight, none]
+  }
+}
+
 // What a size, the weight and the wheel would each make of `text`, in tenths.
 fn units_in(text: Str) -> List<Int?> {
   [
