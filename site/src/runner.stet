@@ -1,11 +1,15 @@
 // The tin toy that's drawn on the track, in the color of its lane.
+import ./geometry { Side }
 import ./run { Sample }
 import ./toy { Shell }
 
-pub view Runner(shell: Shell, sample: Sample, key_turns: Int) {
+pub view Runner(shell: Shell, sample: Sample, key_side: Side, key_turns: Int) {
+  degrees = sample.unwound * F64(key_turns) * 360.0
+
   <svg class="runner" viewBox="0 0 64 44" aria-hidden="true">
-    <Key degrees={sample.unwound * F64(key_turns) * 360.0}/>
+    if key_side.axis != :across { <EdgeKey side={key_side} degrees={degrees}/> }
     <Body shell={shell}/>
+    if key_side.axis == :across { <FlankKey side={key_side} degrees={degrees}/> }
     // At their true speed the wheels would strobe, so they're drawn turning more slowly.
     <Wheel x={24} degrees={sample.meters * 200.0 + sample.unwound * 1500.0}/>
     <Wheel x={48} degrees={sample.meters * 360.0}/>
@@ -19,15 +23,36 @@ pub view Runner(shell: Shell, sample: Sample, key_turns: Int) {
   </svg>
 }
 
-// The key is seen from the side, so it seems to flatten and open as it turns.
-view Key(degrees: F64) {
-  <g transform="translate(0 24)">
-    <path class="brass" d="M6 -1.2h12v2.4h-12z"/>
+// This key is seen from the side, so it seems to flatten and open as it turns. It's drawn pointing
+// to the rear, and then swung round to its own side.
+view EdgeKey(side: Side, degrees: F64) {
+  (x, y, angle) = match side {
+    :rear => (0, 24, 0)
+    :top => (22, -6, 90)
+    :front => (74, 28, 180)
+    else => panic("a key is never underneath, and one in a flank is seen end on")
+  }
+
+  <g class="key" data-side={side} transform="translate({x} {y}) rotate({angle})">
+    <path class="brass" d="M6 -1.2h23v2.4h-23z"/>
     <path
       class="brass"
       transform="scale(1 {degrees.to_radians().cos().round_to(2)})"
       d="M6 0c-8 -3 -5 -10 0 -10s5 7 2 10c3 3 3 10 -2 10s-8 -7 0 -10z"
     />
+  </g>
+}
+
+// We see the toy's right side. A key on its left is a dashed outline, as in the sheet's drawings.
+view FlankKey(side: Side, degrees: F64) {
+  <g
+    class="key"
+    class.is-hidden={side == :left}
+    data-side={side}
+    transform="translate(32 27) rotate({degrees.round()})"
+  >
+    <path class="brass" d="M0 -1.5c4 -6 11 -4 11 1.5s-7 7.5 -11 1.5c-4 6 -11 4 -11 -1.5s7 -7.5 11 -1.5z"/>
+    <circle class="brass" r="2.2"/>
   </g>
 }
 

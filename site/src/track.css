@@ -59,7 +59,9 @@
 }
 
 @media (max-width: 46rem) {
+  .track { gap: 0.75rem; }
   .lane { --toy-width: 3rem; grid-template-columns: 1fr; }
+  .entrant { padding-bottom: 0.2rem; }
   .floor { min-height: 3.9rem; }
   .nameplate { display: flex; flex-wrap: wrap; gap: 0 0.5rem; align-items: baseline; }
   .keys { order: 1; }

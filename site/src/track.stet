@@ -33,6 +33,9 @@ pub view Track() {
   </ol>
   <div class="lane" aria-hidden="true">
     <div class="keys muted">
+      if race.lanes.any(lane => lane is some(entrant) and has_hidden_key(entrant)) {
+        <small>"A dashed key is on the toy's left"</small>
+      }
       <small>"Bars show the spring left"</small>
       <small>"A dot for every {race.beat} s"</small>
     </div>
@@ -42,6 +45,10 @@ pub view Track() {
       }
     </div>
   </div>
+}
+
+fn has_hidden_key(entrant: Entrant) -> Bool {
+  entrant.run is not none and entrant.trial.key_side() == :left
 }
 
 fn percent(meters: F64) -> F64 { (race.ruler.share(meters) * 100.0).round_to(2) }
@@ -98,7 +105,12 @@ view Course(trial: Trial, run: Run) {
       <p class="notice failed">{trial.outcome.label()}</p>
     }
     <div class="toy" style.left="{percent(@now.meters)}%">
-      <Runner shell={project.toy.shell} sample={@now} key_turns={trial.motor.works.turns}/>
+      <Runner
+        shell={project.toy.shell}
+        sample={@now}
+        key_side={trial.key_side()}
+        key_turns={trial.motor.works.turns}
+      />
     </div>
   </div>
 }

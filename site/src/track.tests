@@ -160,3 +160,52 @@ test "whatever names a save has, a motor has one lane at most, and the rest can 
 test "the track says what its gauges are, without a mouse to hover over them" {
   expect open_tab("/").is_visible("Bars show the spring left")
 }
+
+fn key_sides(tab: BrowserTab) -> List<Text> {
+  List.filled_by(3, at => tab.attribute(css(".lane-{at + 1} .key"), "data-side") else "")
+}
+
+test "each key is drawn on the side that its row gives" {
+  tab = open_tab("/")
+  expect key_sides(tab) == ["top", "right", "right"] and tab.count(css(".key.is-hidden")) == 0
+  expect not tab.is_visible("A dashed key is on the toy's left")
+  tab.click("Robot")
+  expect key_sides(tab) == ["rear", "left", "rear"]
+  expect tab.is_visible("A dashed key is on the toy's left")
+  expect tab.count(css(".key.is-hidden")) == 1 and tab.count(css(".lane-2 .key.is-hidden")) == 1
+}
+
+// The toy faces right, and its paint is the shell.
+test "a key sticks out of its own side of the toy, or lies within its flank" {
+  set_time_limit(120s)
+  tab = open_tab("/")
+  enter(tab, "Height", "40")
+  for box in ["right", "top", "rear"] { tab.click(box) }
+  for (side, name) in [
+    ("left", "Gecko 5"),
+    ("right", "Sparrow 7"),
+    ("top", "Flea 5"),
+    ("front", "Minnow 7"),
+    ("rear", "Hare 10"),
+  ] {
+    tab.click(side)
+    tab.click("Race {name}")
+    (key, shell) = (tab.bounding_box(css(".lane-4 .key")), tab.bounding_box(css(".lane-4 .paint")))
+    expect (key.y < shell.y - 2.0) == (side == "top")
+    expect (key.x < shell.x - 4.0) == (side == "rear")
+    expect (key.x + key.width > shell.x + shell.width + 4.0) == (side == "front")
+    tab.click("Withdraw {name}")
+    tab.click(side)
+  }
+}
+
+test "on a phone, a marked lane's name stands clear of the lane above" {
+  set_time_limit(120s)
+  tab = open_tab("/")
+  tab.click("Truck")
+  tab.resize(360, 740)
+  for lane in 2..=3 {
+    above = tab.bounding_box(css(".lane-{lane - 1} .floor"))
+    expect tab.bounding_box(css(".lane-{lane} .nameplate")).y - (above.y + above.height) >= 10.0
+  }
+}

@@ -1,5 +1,5 @@
 // Tries a motor in a toy, which brings together how it mounts, how it runs and what it costs.
-import ./geometry { Orientation }
+import ./geometry { Orientation, Side }
 import ./launch { Launch, axle_torque, launch_of, starting_torque }
 import ./motor { Motor }
 import ./mounting {
@@ -39,6 +39,8 @@ pub data Trial {
   quote: Quote,
   per_toy: Yuan,
 }
+
+pub fn Trial.key_side(self) -> Side { @orientation.side_of(@motor.casing.key_face) }
 
 pub fn try_motor(motor: Motor, toy: Toy, toys: Quantity) -> Trial {
   claim result.motor == motor
