@@ -1,6 +1,6 @@
 import ./examples { Example }
 import ./geometry { Mm }
-import ./launch { launch_of }
+import ./launch { Loss, launch_of }
 import ./pricing { Quote, Yuan }
 import ./run { agrees_with_slow_model, estimate, slow_model }
 import ./toy { Diameter, Floor, Grams, Toy }
@@ -100,9 +100,11 @@ test shown_run {
 }
 
 // Lists the motors that move a toy, but not as the slow model does.
-fn strays(toy: Toy) -> List<Text> {
+fn strays(toy: Toy, loss: Loss) -> List<Text> {
   motors
-    .filter(motor => launch_of(motor, toy).moves and not agrees_with_slow_model(motor, toy))
+    .filter(
+      motor => launch_of(motor, toy, loss).moves and not agrees_with_slow_model(motor, toy, loss)
+    )
     .map(motor => motor.name)
 }
 
@@ -110,19 +112,19 @@ test "every motor agrees with the slow model, from the least toy to the greatest
   set_time_limit(120s)
   weight = Grams.units(each(10, 150, 600, 2500, 20_000))
   wheel = Mm.units(each(50, 180, 450, 2000))
-  expect strays(roomy(weight, wheel, each(Floor.all))) == []
+  expect strays(roomy(weight, wheel, each(Floor.all)), each(0, 30)) == []
 }
 
-test "every motor agrees with the slow model in any toy" (toy: Toy) {
+test "every motor agrees with the slow model in any toy" (toy: Toy, weakness: u8) {
   set_time_limit(120s)
-  expect strays(toy) == []
+  expect strays(toy, 0) == [] and strays(toy, 1 + weakness % 30) == []
 }
 
 // This is where the time is hardest to get right, and a toy that's picked at random is seldom near
 // it.
 test "every motor agrees with the slow model in a toy that barely uses up its spring" {
   set_time_limit(120s)
-  floor = each(Floor.all)
+  (floor, loss) = (each(Floor.all), each(0, 17))
 
   // The smaller wheel is about the least that doesn't spin in place on this floor.
   wheel = Mm.units(max(floor.sink / 12, 60) * each(1, 3))
@@ -130,12 +132,12 @@ test "every motor agrees with the slow model in a toy that barely uses up its sp
   var tried = 0
   for motor in motors {
     edge = weights.partition_point(
-      weight => estimate(motor, roomy(weight, wheel, floor)).end().unwound == 1.0
+      weight => estimate(motor, roomy(weight, wheel, floor), loss).end().unwound == 1.0
     )
     for weight in weights[max(edge - 2, 0)..min(edge + 2, weights.size)] {
       toy = roomy(weight, wheel, floor)
-      if not launch_of(motor, toy).moves { continue }
-      expect agrees_with_slow_model(motor, toy)
+      if not launch_of(motor, toy, loss).moves { continue }
+      expect agrees_with_slow_model(motor, toy, loss)
       tried += 1
     }
   }

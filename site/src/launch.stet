@@ -14,6 +14,11 @@ pub type Torque = Decimal(3)
 // The same before it's rounded for the page. Its units are µN·µm.
 pub type FineTorque = Decimal(9)
 
+// The percent of its torque that a spring lacks, all the way through its wind. A full spring's
+// is 0.
+pub type Loss = Int where 0 <= it <= 100
+
+// From the best to the worst.
 pub table Launch | label: Str       | moves: Bool {
   clean          | "Clean start"    | true
   wheelspin      | "Wheelspin"      | true
@@ -21,27 +26,27 @@ pub table Launch | label: Str       | moves: Bool {
   stalled        | "Stalled"        | false
 }
 
-pub fn launch_of(motor: Motor, toy: Toy) -> Launch {
-  spec is_strong_enough = axle_torque(motor) >= starting_torque(motor, toy)
+pub fn launch_of(motor: Motor, toy: Toy, loss: Loss = 0) -> Launch {
+  spec is_strong_enough = axle_torque(motor, loss) >= starting_torque(motor, toy)
   claim (result == :stalled) == not is_strong_enough
   claim result.moves
     == (is_strong_enough and grip_torque(motor, toy) >= starting_torque(motor, toy))
   claim if result.moves {
-    (result == :wheelspin) == (axle_torque(motor) > grip_torque(motor, toy))
+    (result == :wheelspin) == (axle_torque(motor, loss) > grip_torque(motor, toy))
   }
 
   needed = starting_torque(motor, toy)
-  if axle_torque(motor) < needed { return :stalled }
+  if axle_torque(motor, loss) < needed { return :stalled }
   if grip_torque(motor, toy) < needed { return :stuck }
-  if axle_torque(motor) > grip_torque(motor, toy) { :wheelspin } else { :clean }
+  if axle_torque(motor, loss) > grip_torque(motor, toy) { :wheelspin } else { :clean }
 }
 
 // What the motor gives at full wind. Supplies round down and needs round up, so that rounding never
 // starts a toy.
-pub fn axle_torque(motor: Motor) -> Torque {
-  claim is_rounded_down(result.units, motor.works.key_torque * 600, motor.works.ratio)
+pub fn axle_torque(motor: Motor, loss: Loss = 0) -> Torque {
+  claim is_rounded_down(result.units, motor.works.key_torque * 6 * (100 - loss), motor.works.ratio)
 
-  Torque.units(fine_axle_torque(motor).units / 1_000_000)
+  Torque.units(fine_axle_torque(motor, loss).units / 1_000_000)
 }
 
 // What it takes to keep the toy rolling.
@@ -74,8 +79,8 @@ pub fn grip_torque(motor: Motor, toy: Toy) -> Torque {
   Torque.units(fine_grip_torque(motor, toy).units / 1_000_000)
 }
 
-pub fn fine_axle_torque(motor: Motor) -> FineTorque {
-  at_key = motor.works.key_torque * 1_000_000_000
+pub fn fine_axle_torque(motor: Motor, loss: Loss) -> FineTorque {
+  at_key = motor.works.key_torque * (100 - loss) * 10_000_000
   FineTorque.units(at_key * efficiency_percent / (100 * motor.works.ratio))
 }
 
@@ -108,18 +113,29 @@ spec fn is_rounded_up(whole: Int, numerator: Int, denominator: Int) -> Bool {
 }
 
 // The sheet tells the designer to try a harder floor, and the form lists them from hard to soft.
-pub proof fn a_softer_floor_never_cures_a_stall(motor: Motor, toy: Toy, softer: Toy) {
+pub proof fn a_softer_floor_never_cures_a_stall(motor: Motor, toy: Toy, softer: Toy, loss: Loss) {
   require Int(softer.floor) >= Int(toy.floor)
     and softer.wheel == toy.wheel
     and softer.weight == toy.weight
-  claim if launch_of(motor, toy) == :stalled { launch_of(motor, softer) == :stalled }
+  claim if launch_of(motor, toy, loss) == :stalled { launch_of(motor, softer, loss) == :stalled }
 }
 
-pub proof fn more_weight_never_cures_a_stall(motor: Motor, toy: Toy, heavier: Toy) {
+pub proof fn more_weight_never_cures_a_stall(motor: Motor, toy: Toy, heavier: Toy, loss: Loss) {
   require heavier.weight >= toy.weight and heavier.wheel == toy.wheel and heavier.floor == toy.floor
-  claim if launch_of(motor, toy) == :stalled { launch_of(motor, heavier) == :stalled }
+  claim if launch_of(motor, toy, loss) == :stalled { launch_of(motor, heavier, loss) == :stalled }
 
   prove rolling_torque(motor, heavier) >= rolling_torque(motor, toy)
+}
+
+pub proof fn a_weaker_spring_never_gets_a_toy_moving(
+  motor: Motor,
+  toy: Toy,
+  loss: Loss,
+  more: Loss,
+) {
+  require more >= loss
+  claim if launch_of(motor, toy, loss) == :stalled { launch_of(motor, toy, more) == :stalled }
+  claim if launch_of(motor, toy, more).moves { launch_of(motor, toy, loss).moves }
 }
 
 // A spring that couldn't lift the toy out of its dent in the floor, even through perfect gears and

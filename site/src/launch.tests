@@ -43,3 +43,15 @@ test "tiny wheels in a rug spin in place, unless the motor is too weak to start 
   expect launch_of(with_torque(500), bogged) == :stuck
   expect launch_of(plain_motor, bogged) == :stalled
 }
+
+// 8 × 0.6 ÷ 21 is 0.22857, and 98% of that is 0.224. If it were rounded first, that would be 0.223.
+test "a weak spring's torque is rounded down once, at the end" {
+  flea = Motor { ..plain_motor, works: Works { ..plain_motor.works, key_torque: 8, ratio: 21 } }
+  expect [0, 2, 3, 100].map(loss => axle_torque(flea, loss).units) == [228, 224, 221, 0]
+}
+
+test "a weak spring can cure wheelspin, or stall the toy" {
+  expect launch_of(with_torque(108), cart, loss: 1) == :clean
+  expect launch_of(with_torque(25), cart, loss: 14) == :clean    // It has 1.290, and needs 1.276.
+  expect launch_of(with_torque(25), cart, loss: 15) == :stalled  // It has 1.275.
+}

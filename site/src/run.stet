@@ -3,7 +3,9 @@
 // The spring's push fades in a straight line as it unwinds, and the motor's governor takes a share
 // that grows with the square of the wheels' speed. What's left drives the toy, up to the limit of
 // the tires' grip. When the spring runs out, a clutch lets the toy coast.
-import ./launch { FineTorque, fine_axle_torque, fine_grip_torque, fine_rolling_torque, launch_of }
+import ./launch {
+  FineTorque, Loss, fine_axle_torque, fine_grip_torque, fine_rolling_torque, launch_of,
+}
 import ./motor { Motor }
 import ./toy { Toy }
 
@@ -24,13 +26,13 @@ pub data Sample {
 
 pub data Run { samples: List<Sample> } where samples.size > 0
 
-pub fn estimate(motor: Motor, toy: Toy) -> Run {
-  claim if not launch_of(motor, toy).moves { identical(result.end(), Sample {}) }
+pub fn estimate(motor: Motor, toy: Toy, loss: Loss = 0) -> Run {
+  claim if not launch_of(motor, toy, loss).moves { identical(result.end(), Sample {}) }
 
-  launch = launch_of(motor, toy)
+  launch = launch_of(motor, toy, loss)
   if not launch.moves { return Run { samples: [Sample {}] } }
 
-  drive = Drive(motor, toy)
+  drive = Drive(motor, toy, loss)
   var now = Sample {}
   var samples: List<Sample> = [now]
   if launch == :wheelspin {
@@ -87,11 +89,11 @@ data Drive {
 }
 
 // The torques aren't rounded, since a toy that ends in a crawl is driven by the small difference
-// between two of them.
-fn Drive.new(motor: Motor, toy: Toy) -> Drive {
+// between two of them. A weak motor has the same unloaded speed, so its governor is weaker too.
+fn Drive.new(motor: Motor, toy: Toy, loss: Loss) -> Drive {
   works = motor.works
   circumference = pi * F64(toy.wheel) / 1000.0
-  first_push = force_at_rim(fine_axle_torque(motor), toy)
+  first_push = force_at_rim(fine_axle_torque(motor, loss), toy)
   rim_travel = circumference * F64(works.turns * works.ratio)
   free_speed = circumference * F64(works.free_rpm) / 60.0
   Drive {

@@ -14,11 +14,17 @@ table floor_figures(floor: Floor) -> (F64, F64) {
 
 // Newton's law in tiny steps of time, straight from the data sheet. It gives meters and seconds,
 // when the toy stops or the clock reaches `until`.
-pub fn slow_model(motor: Motor, toy: Toy, until: F64 = F64.infinity()) -> (F64, F64) {
+pub fn slow_model(
+  motor: Motor,
+  toy: Toy,
+  loss: Loss = 0,
+  until: F64 = F64.infinity(),
+) -> (F64, F64) {
   works = motor.works
   radius = F64(toy.wheel) / 2000.0
   mass = (F64(toy.weight) + F64(motor.weight)) / 1000.0
-  full_push = F64(works.key_torque) / 1000.0 * 0.6 / F64(works.ratio) / radius
+  key_torque = F64(works.key_torque) * (1.0 - F64(loss) / 100.0)
+  full_push = key_torque / 1000.0 * 0.6 / F64(works.ratio) / radius
   free_speed = F64(works.free_rpm) / 60.0 * 2.0 * pi * radius
   spring_length = F64(works.turns * works.ratio) * 2.0 * pi * radius
   (friction, sink) = floor_figures(toy.floor)
@@ -47,9 +53,9 @@ pub fn slow_model(motor: Motor, toy: Toy, until: F64 = F64.infinity()) -> (F64, 
 }
 
 // Whether a run ends within 0.2% of the slow model's distance and time.
-pub fn agrees_with_slow_model(motor: Motor, toy: Toy) -> Bool {
-  (meters, seconds) = slow_model(motor, toy)
-  end = estimate(motor, toy).end()
+pub fn agrees_with_slow_model(motor: Motor, toy: Toy, loss: Loss = 0) -> Bool {
+  (meters, seconds) = slow_model(motor, toy, loss)
+  end = estimate(motor, toy, loss).end()
   end.meters.is_near(meters, meters / 500.0) and end.seconds.is_near(seconds, seconds / 500.0)
 }
 
@@ -64,6 +70,11 @@ test "a weak spring stops about where it has faded to the rolling torque" {
   // 1.5 mN·m fades to 0.981 when it's 69% unwound.
   end = estimate(with_torque(25), cart).end()
   expect 0.69 < end.unwound < 0.75 and end.meters.is_near(6.283 * end.unwound, 0.001)
+}
+
+test "a weak motor runs just as one would that was made with that much less torque" {
+  (key_torque, loss, left) = each((50, 10, 45), (50, 30, 35), (200, 25, 150), (25, 16, 21))
+  expect estimate(with_torque(key_torque), cart, loss) == estimate(with_torque(left), cart)
 }
 
 test "wheelspin wastes the spring" {
@@ -96,8 +107,8 @@ test "the estimate is within 0.2% of a slow model, at the end and on the way" {
   }
 }
 
-test "any run goes only forward, and comes to rest" (works: Works, toy: Toy) {
-  run = estimate(Motor { ..plain_motor, works }, toy)
+test "any run goes only forward, and comes to rest" (works: Works, toy: Toy, loss: Loss) {
+  run = estimate(Motor { ..plain_motor, works }, toy, each(0, loss))
   for at in 1..run.samples.size {
     (before, after) = (run.samples[at - 1], run.samples[at])
     expect after.seconds >= before.seconds and after.meters >= before.meters
@@ -106,10 +117,14 @@ test "any run goes only forward, and comes to rest" (works: Works, toy: Toy) {
   expect run.end().speed == 0.0 and run.end().seconds.is_finite()
 }
 
-test "a run has slipping wheels exactly when it's marked as wheelspin" (works: Works, toy: Toy) {
-  motor = Motor { ..plain_motor, works }
-  slips = estimate(motor, toy).samples.any(sample => sample.is_slipping)
-  expect slips == (launch_of(motor, toy) == :wheelspin)
+test "a run has slipping wheels exactly when it's marked as wheelspin" (
+  works: Works,
+  toy: Toy,
+  weak: Loss,
+) {
+  (motor, loss) = (Motor { ..plain_motor, works }, each(0, weak))
+  slips = estimate(motor, toy, loss).samples.any(sample => sample.is_slipping)
+  expect slips == (launch_of(motor, toy, loss) == :wheelspin)
 }
 
 test "a time between two samples is between their places" {
