@@ -38,6 +38,8 @@ pub data Toy {
   shell: Shell = :duckling,
 }
 
+pub fn Toy.on(self, floor: Floor) -> Toy { Toy { ..self, floor } }
+
 // Allows or forbids one side. The sides stay in one order, so that equal toys compare equal.
 pub fn Toy.with_key(self, side: KeySide, is_allowed: Bool) -> Toy {
   claim result.key_sides.has(side) == is_allowed
