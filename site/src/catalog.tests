@@ -22,7 +22,7 @@ fn roomy(weight: Weight, wheel: Diameter, floor: Floor) -> Toy {
 
 fn shown_run(model: Model, weight: Weight, wheel: Diameter, floor: Floor) -> (Meters, Seconds) {
   trial = try_motor(model.motor(), roomy(weight, wheel, floor), 1000)
-  (trial.meters, trial.seconds)
+  (trial.least.meters, trial.least.seconds)
 }
 
 test "there are sixty motors, each with its own name" {
@@ -86,8 +86,8 @@ test "every run of an example toy is within 1% of the slow model" {
   expect moving.size >= 8
   for trial in moving {
     (meters, seconds) = slow_model(trial.motor, toy)
-    expect F64(trial.meters).is_near(meters, meters / 100.0 + 0.005)
-    expect F64(trial.seconds).is_near(seconds, seconds / 100.0 + 0.05)
+    expect F64(trial.least.meters).is_near(meters, meters / 100.0 + 0.005)
+    expect F64(trial.least.seconds).is_near(seconds, seconds / 100.0 + 0.05)
   }
 }
 

@@ -4,7 +4,7 @@ import ./motor { Motor }
 import ./ruler { Ruler }
 import ./run { Run, estimate }
 import ./toy { Toy }
-import ./trial { Trial, to_seconds }
+import ./trial { Finish, Trial, to_seconds }
 
 const plot_width = 400.0
 const plot_height = 130.0
@@ -50,8 +50,8 @@ fn story(trial: Trial, run: Run) -> Text {
       "Even at full wind, it's too weak to start the toy. Try less weight or a harder floor."
     :mounted(:stuck) =>
       "The tires slip before they can start the toy. Try larger wheels or a harder floor."
-    :mounted(:wheelspin) => "Its wheels spin for {slip_time(run)}. {journey(trial, run)}"
-    :mounted(:clean) => journey(trial, run)
+    :mounted(:wheelspin) => "Its wheels spin for {slip_time(run)}. {journey(run)}"
+    :mounted(:clean) => journey(run)
   }
 }
 
@@ -60,7 +60,7 @@ fn slip_time(run: Run) -> Text {
   if seconds == 0 { "an instant" } else { "{seconds} s" }
 }
 
-fn journey(trial: Trial, run: Run) -> Text {
+fn journey(run: Run) -> Text {
   left = ((1.0 - run.end().unwound) * 100.0).round()
   ending = if left == 0.0 {
     "uses the whole spring"
@@ -68,7 +68,7 @@ fn journey(trial: Trial, run: Run) -> Text {
     "fades to a stop with {left}% of the wind left"
   }
 
-  "It goes {trial.meters} m in {trial.seconds} s, and {ending}."
+  "It goes {Finish(run).label()}, and {ending}."
 }
 
 // The shaded part of the spring is what the run has `used` by the time that it stops.

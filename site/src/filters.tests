@@ -1,5 +1,6 @@
 import test_tabs { css, open_tab }
 import ./catalog
+import ./demands { Allowance, Demands }
 import ./examples { Example }
 import ./pricing { Quantity }
 import ./toy { Toy, possible_key_sides }
@@ -80,22 +81,26 @@ fn limits_of(scale: Scale) -> List<Int> {
 
 // Lists the figures for which no limit can be set between them and a third more, give or take a
 // step.
-fn out_of_reach(toy: Toy, toys: Quantity) -> List<Text> {
+fn out_of_reach(toy: Toy, toys: Quantity, allowance: Allowance = 0) -> List<Text> {
   roomy = Toy { ..toy, cavity: Example.truck.toy().cavity, key_sides: possible_key_sides() }
-  trials = catalog.motors.map(motor => try_motor(motor, roomy, toys))
+  trials = catalog.motors.map(motor => try_motor(motor, roomy, toys, Demands { allowance }))
   Measure.all.flat_map(measure => {
     scale = scale_of(measure)
     limits = limits_of(scale)
     trials
-      .map(trial => measure.amount(trial))
+      .flat_map(trial => [measure.least(trial), measure.greatest(trial)])
       .filter(amount => not limits.any(limit => amount <= limit <= amount * 4 / 3 + scale.step))
       .map(amount => amount_text(measure, amount))
   })
 }
 
-test "a limit can be set just above any motor's figure" (toy: Toy, toys: Quantity) {
+test "a limit can be set just above any motor's figure" (
+  toy: Toy,
+  toys: Quantity,
+  allowance: Allowance,
+) {
   set_time_limit(120s)
-  expect out_of_reach(toy, toys) == []
+  expect out_of_reach(toy, toys) == [] and out_of_reach(toy, toys, allowance) == []
 }
 
 test "the sliders reach the dearest order, the farthest run and the slowest" {
@@ -104,6 +109,9 @@ test "the sliders reach the dearest order, the farthest run and the slowest" {
 
   // Sparrow 13 barely uses up its spring at about this weight.
   expect out_of_reach(Toy { ..duckling, weight: 73.7 }, 1) == []
+
+  // With a spring that's 30% weak, it does so at 70% of the weight, counting its own 6.5 g.
+  expect out_of_reach(Toy { ..duckling, weight: 49.6 }, 1, allowance: 30) == []
 }
 
 test "each notch is a greater limit than the last, and puts both thumbs back where they were" {

@@ -51,7 +51,10 @@ view FlankKey(side: Side, degrees: F64) {
     data-side={side}
     transform="translate(32 27) rotate({degrees.round()})"
   >
-    <path class="brass" d="M0 -1.5c4 -6 11 -4 11 1.5s-7 7.5 -11 1.5c-4 6 -11 4 -11 -1.5s7 -7.5 11 -1.5z"/>
+    <path
+      class="brass"
+      d="M0 -1.5c4 -6 11 -4 11 1.5s-7 7.5 -11 1.5c-4 6 -11 4 -11 -1.5s7 -7.5 11 -1.5z"
+    />
     <circle class="brass" r="2.2"/>
   </g>
 }

@@ -24,7 +24,7 @@ pub view Sheet() {
 
   <dialog.Dialog class="motor-sheet" aria-label={name} on.close={@open_name = none}>
     <div class="title-bar">
-      <div class="row"><h2>{name}</h2><Verdict outcome={trial.outcome}/></div>
+      <div class="row"><h2>{name}</h2><Verdict trial={trial}/></div>
       <FinalistButton trial={trial}/>
       <button class="ghost icon" aria-label="Close" autofocus on.click={@open_name = none}>
         <Icon name={icons.x}/>

@@ -31,8 +31,8 @@ fn Row.new(at: Int, trial: Trial) -> Row {
     at,
     name: trial.motor.name,
     verdict: trial.outcome.label(),
-    meters: trial.meters,
-    seconds: trial.seconds,
+    meters: trial.least.meters,
+    seconds: trial.least.seconds,
     effort: trial.motor.works.key_torque,
     per_toy: trial.per_toy,
     total: trial.quote.total,
@@ -116,13 +116,9 @@ view Cell(trial: Trial, field: Str) {
         <small>{mounting_text(trial)}</small>
         <KeyCaution trial={trial}/>
       }
-      "verdict" => <Verdict outcome={trial.outcome}/>
-      "meters" => <b>
-        if trial.outcome.moves() { "{trial.meters} m" } else { "–" }
-      </b>
-      "seconds" => <b>
-        if trial.outcome.moves() { "{trial.seconds} s" } else { "–" }
-      </b>
+      "verdict" => <Verdict trial={trial}/>
+      "meters" => <b>{span(trial, "{trial.least.meters}", "{trial.greatest.meters}", "m")}</b>
+      "seconds" => <b>{span(trial, "{trial.least.seconds}", "{trial.greatest.seconds}", "s")}</b>
       "effort" => {
         <b>"{works.key_torque} mN·m"</b>
         <small>"{works.turns} turns"</small>
@@ -139,6 +135,11 @@ view Cell(trial: Trial, field: Str) {
       }
     }
   </div>
+}
+
+fn span(trial: Trial, least: Str, greatest: Str, unit: Str) -> Text {
+  if not trial.outcome.moves() { return "–" }
+  if least == greatest { "{least} {unit}" } else { "{least} to {greatest} {unit}" }
 }
 
 // A refused motor has no orientation to offer, so it gets its size instead.

@@ -25,7 +25,12 @@ fn wanted_for(outcome: Outcome) -> (Text, Text, Text) {
 fn wanted_figures(trial: Trial, toys: Int) -> Text {
   (works, quote) = (trial.motor.works, trial.quote)
   (shelf, verdict, _) = wanted_for(trial.outcome)
-  run = if shelf == "offered" { "{trial.meters} m | {trial.seconds} s" } else { "– | –" }
+  run = if shelf == "offered" {
+    "{trial.least.meters} m | {trial.least.seconds} s"
+  } else {
+    "– | –"
+  }
+
   order = if quote.ordered > toys {
     "{quote.ordered - toys} spare | ¥{quote.total} | minimum {quote.ordered} × ¥{quote.each}"
   } else {

@@ -6,7 +6,7 @@ import ./race { Entrant }
 import ./run { Run, Sample }
 import ./runner { Runner }
 import ./sheet { SheetLink }
-import ./trial { Trial, to_meters }
+import ./trial { Finish, Trial, to_meters }
 import ./verdict { KeyCaution }
 import ./words
 
@@ -97,7 +97,7 @@ view Course(trial: Trial, run: Run) {
       <div class="finish" style.left="{@finish}%">
         // The sign slides along its post, so that it never sticks out past either end.
         <span style.translate="{-@finish}%">
-          "{trial.meters} m in {trial.seconds} s"
+          {Finish(run).label()}
           if trial.outcome is :mounted(:wheelspin) { " · wheelspin" }
         </span>
       </div>

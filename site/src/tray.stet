@@ -11,7 +11,7 @@ pub view Tray() {
     <div class="keys">
       for trial in project.trials key trial.motor.name {
         shelf = project.wishes.shelf_of(trial)
-        fate = if shelf == :filtered { Text(shelf.label) } else { trial.outcome.label() }
+        fate = if shelf == :filtered { Text(shelf.label) } else { trial.verdict() }
 
         // The table reaches the same sheets, so the keyboard is spared sixty more stops.
         <button

@@ -1,12 +1,13 @@
 // Tries a motor in a toy, which brings together how it mounts, how it runs and what it costs.
+import ./demands { Condition, Demands, has_several_tries, is_tried, is_worst_try, launch_in }
 import ./geometry { Orientation, Side }
-import ./launch { Launch, axle_torque, launch_of, starting_torque }
+import ./launch { Launch, axle_torque, starting_torque }
 import ./motor { Motor }
 import ./mounting {
   Fault, best_orientation, fault_of, is_key_behind_wheel, is_sound, wheel_covers_key,
 }
 import ./pricing { Quantity, Quote, Yuan }
-import ./run { Sample, estimate }
+import ./run { Run, estimate }
 import ./toy { Toy }
 
 pub type Meters = Decimal(2)
@@ -27,22 +28,45 @@ pub fn Outcome.label(self) -> Text {
   }
 }
 
-// If the motor was refused, `orientation` is its nearest miss. The run is rounded here, so that the
-// filters judge the same figures that the designer sees.
+// The end of one try's run. It's rounded here, so that the filters judge the same figures that the
+// designer sees.
+pub data Finish { meters: Meters, seconds: Seconds }
+
+const no_run = Finish { meters: 0, seconds: 0 }
+
+pub fn Finish.new(run: Run) -> Finish {
+  Finish { meters: to_meters(run.end().meters), seconds: to_seconds(run.end().seconds) }
+}
+
+pub fn Finish.label(self) -> Text { "{@meters} m in {@seconds} s" }
+
+pub fn finish_of(motor: Motor, toy: Toy, condition: Condition) -> Finish {
+  Finish(estimate(motor, toy.on(condition.floor), condition.loss))
+}
+
+// If the motor was refused, `orientation` is its nearest miss. Otherwise `outcome` is the worst of
+// its tries, and `blamed` is the try that the verdict names, if any. `least` and `greatest` may
+// each take their distance from one try and their time from another.
 pub data Trial {
   motor: Motor,
   orientation: Orientation,
   outcome: Outcome,
+  blamed: Condition?,
   has_key_behind_wheel: Bool,
-  meters: Meters,
-  seconds: Seconds,
+  least: Finish,
+  greatest: Finish,
   quote: Quote,
   per_toy: Yuan,
 }
 
 pub fn Trial.key_side(self) -> Side { @orientation.side_of(@motor.casing.key_face) }
 
-pub fn try_motor(motor: Motor, toy: Toy, toys: Quantity) -> Trial {
+pub fn Trial.verdict(self) -> Text {
+  blamed = @blamed else return @outcome.label()
+  "{@outcome.label()} on {blamed.floor.label}{if blamed.loss > 0 { ", weak spring" } else { "" }}"
+}
+
+pub fn try_motor(motor: Motor, toy: Toy, toys: Quantity, demands: Demands = Demands {}) -> Trial {
   claim result.motor == motor
   claim if result.outcome is :mounted(_) {
     is_sound(motor.casing, result.orientation, toy)
@@ -51,10 +75,22 @@ pub fn try_motor(motor: Motor, toy: Toy, toys: Quantity) -> Trial {
   }
 
   claim if result.outcome is :mounted(launch) {
-    (launch == :stalled) == (axle_torque(motor) < starting_torque(motor, toy))
+    (launch == :stalled) == any tried: Condition {
+      is_tried(tried, toy, demands)
+        and axle_torque(motor, tried.loss) < starting_torque(motor, toy.on(tried.floor))
+    }
   }
 
-  claim if result.outcome is :mounted(launch) { launch == launch_of(motor, toy) }
+  claim if result.outcome is :mounted(launch) {
+    any worst: Condition {
+      is_worst_try(worst, motor, toy, demands) and launch == launch_in(worst, motor, toy)
+    }
+  }
+
+  claim (result.blamed is not none)
+    == (result.outcome is :mounted(:wheelspin | :stuck | :stalled)
+      and has_several_tries(toy, demands))
+  claim if result.blamed is some(blamed) { is_worst_try(blamed, motor, toy, demands) }
   claim if result.outcome is :refused(fault) {
     result.orientation == best_orientation(motor.casing, toy)
       and fault_of(motor.casing, result.orientation, toy) == fault
@@ -63,28 +99,75 @@ pub fn try_motor(motor: Motor, toy: Toy, toys: Quantity) -> Trial {
   claim result.has_key_behind_wheel
     == (result.outcome is :mounted(_) and wheel_covers_key(motor.casing, result.orientation, toy))
 
-  claim if not result.outcome.moves() { result.meters == 0 and result.seconds == 0 }
+  claim if not result.outcome.moves() { result.least == no_run and result.greatest == no_run }
+  claim if result.outcome.moves() {
+    spans_the_tries(result.least, result.greatest, motor, toy, demands)
+  }
+
   claim result.quote == motor.prices.quote(toys) and result.per_toy == result.quote.per_toy(toys)
 
   orientation = best_orientation(motor.casing, toy)
+  worst = demands.worst_try(motor, toy)
   outcome: Outcome = match fault_of(motor.casing, orientation, toy) {
     some(fault) => :refused(fault)
-    none => :mounted(launch_of(motor, toy))
+    none => :mounted(worst.launch(motor, toy))
   }
 
-  end: Sample? = if outcome.moves() { estimate(motor, toy).end() } else { none }
+  has_trouble = outcome is :mounted(launch) and launch != :clean
+  (least, greatest) = if outcome.moves() { extremes(motor, toy, demands) } else { (no_run, no_run) }
   quote = motor.prices.quote(toys)
   Trial {
     motor,
     orientation,
     outcome,
+    blamed: if has_trouble and demands.conditions(toy).size > 1 { worst } else { none },
     has_key_behind_wheel: outcome is :mounted(_)
       and is_key_behind_wheel(motor.casing, orientation, toy),
-    meters: end.map(stop => to_meters(stop.meters)) else 0,
-    seconds: end.map(stop => to_seconds(stop.seconds)) else 0,
+    least,
+    greatest,
     quote,
     per_toy: quote.per_toy(toys),
   }
+}
+
+fn extremes(motor: Motor, toy: Toy, demands: Demands) -> (Finish, Finish) {
+  claim spans_the_tries(result.0, result.1, motor, toy, demands)
+
+  finishes = demands.conditions(toy).map(tried => finish_of(motor, toy, tried))
+  (meters, seconds) =
+    (finishes.map(end => end.meters).sorted(), finishes.map(end => end.seconds).sorted())
+  last = finishes.size - 1
+  (
+    Finish { meters: meters[0], seconds: seconds[0] },
+    Finish { meters: meters[last], seconds: seconds[last] },
+  )
+}
+
+// Every try is between the two, and each of their four figures is some try's.
+pub spec fn spans_the_tries(
+  least: Finish,
+  greatest: Finish,
+  motor: Motor,
+  toy: Toy,
+  demands: Demands,
+) -> Bool {
+  every tried: Condition {
+    if is_tried(tried, toy, demands) {
+      least.meters <= finish_of(motor, toy, tried).meters <= greatest.meters
+        and least.seconds <= finish_of(motor, toy, tried).seconds <= greatest.seconds
+    }
+  }
+    and is_reached(least, motor, toy, demands)
+    and is_reached(greatest, motor, toy, demands)
+}
+
+spec fn is_reached(finish: Finish, motor: Motor, toy: Toy, demands: Demands) -> Bool {
+  any tried: Condition {
+    is_tried(tried, toy, demands) and finish_of(motor, toy, tried).meters == finish.meters
+  }
+    and any tried: Condition {
+      is_tried(tried, toy, demands) and finish_of(motor, toy, tried).seconds == finish.seconds
+    }
 }
 
 pub fn to_meters(meters: F64) -> Meters {

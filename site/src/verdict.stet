@@ -2,14 +2,18 @@
 import icons { Icon }
 import ./trial { Outcome, Trial }
 
-pub view Verdict(outcome: Outcome) {
+pub view Verdict(trial: Trial) {
+  <Badge outcome={trial.outcome} label={trial.verdict()}/>
+}
+
+pub view Badge(outcome: Outcome, label: Str) {
   <span
     class="badge"
     class.success={outcome is :mounted(:clean)}
     class.warning={outcome is :mounted(:wheelspin)}
     class.danger={outcome is :mounted(:stalled | :stuck)}
   >
-    {outcome.label()}
+    {label}
   </span>
 }
 

@@ -1,18 +1,23 @@
 // The designer's filters, and the shelf that they put each motor on.
+import ./demands { Demands }
 import ./launch { axle_torque, starting_torque }
 import ./motor { Motor }
 import ./mounting { is_sound }
 import ./pricing { Quantity }
 import ./toy { Toy }
-import ./trial { Trial, try_motor }
+import ./trial { Finish, Trial, try_motor }
 
 pub type Measure = distance | time | effort | price
 
+pub fn Measure.least(self, trial: Trial) -> Int { @amount(trial, trial.least) }
+
+pub fn Measure.greatest(self, trial: Trial) -> Int { @amount(trial, trial.greatest) }
+
 // In centimeters, tenths of a second, mN·m or fen.
-pub fn Measure.amount(self, trial: Trial) -> Int {
+fn Measure.amount(self, trial: Trial, finish: Finish) -> Int {
   match self {
-    :distance => trial.meters.units
-    :time => trial.seconds.units
+    :distance => finish.meters.units
+    :time => finish.seconds.units
     :effort => trial.motor.works.key_torque
     :price => trial.per_toy.units
   }
@@ -49,8 +54,8 @@ pub table Shelf | label: Str {
 pub fn Wishes.shelf_of(self, trial: Trial) -> Shelf {
   claim (result == :offered)
     == (trial.outcome is :mounted(:clean | :wheelspin)
-      and is_within(trial.meters.units, @distance)
-      and is_within(trial.seconds.units, @time)
+      and ends_within(trial.least, self)
+      and ends_within(trial.greatest, self)
       and is_within(trial.motor.works.key_torque, @effort)
       and is_within(trial.per_toy.units, @price))
   claim (result == :still) == (trial.outcome is :mounted(:stalled | :stuck))
@@ -58,19 +63,29 @@ pub fn Wishes.shelf_of(self, trial: Trial) -> Shelf {
 
   if trial.outcome is :refused(_) { return :refused }
   if not trial.outcome.moves() { return :still }
-  if Measure.all.all(measure => @band(measure).has(measure.amount(trial))) {
-    :offered
-  } else {
-    :filtered
-  }
+  passes = Measure.all.all(
+    measure => @band(measure).has(measure.least(trial))
+      and @band(measure).has(measure.greatest(trial))
+  )
+  if passes { :offered } else { :filtered }
+}
+
+spec fn ends_within(finish: Finish, wishes: Wishes) -> Bool {
+  is_within(finish.meters.units, wishes.distance) and is_within(finish.seconds.units, wishes.time)
 }
 
 spec fn is_within(amount: Int, band: Band) -> Bool {
   not (amount < band.low or (band.high is some(high) and amount > high))
 }
 
-pub proof fn a_match_is_safe_to_order(motor: Motor, toy: Toy, toys: Quantity, wishes: Wishes) {
-  spec trial = try_motor(motor, toy, toys)
+pub proof fn a_match_is_safe_to_order(
+  motor: Motor,
+  toy: Toy,
+  toys: Quantity,
+  demands: Demands,
+  wishes: Wishes,
+) {
+  spec trial = try_motor(motor, toy, toys, demands)
 
   require wishes.shelf_of(trial) == :offered
 
