@@ -1,6 +1,6 @@
 // The figures in the page tests were worked out apart from the page, from the catalog's numbers.
 import test_tabs { css, open_tab, role }
-import ./reading { enter, names, open_sheet, open_shelf, row_of, shelf_counts }
+import ./reading { allow, enter, names, open_sheet, open_shelf, row_of, shelf_counts, tick }
 
 with test_tabs
 
@@ -173,6 +173,22 @@ test "no column of the table is cut off on a tablet or a small laptop" {
     for width in [800, 1140] {
       tab.resize(width, 800)
       expect not tab.overflows_horizontally(css(".motors"))
+    }
+  }
+}
+
+test "ranges and long verdicts cut off no column, at any width" {
+  set_time_limit(120s)
+  tab = open_tab("/")
+  for floor in ["Glazed tile", "Carpet"] { tick(tab, floor) }
+  allow(tab, 5)
+  for shelf in ["offered", "still"] {
+    open_shelf(tab, shelf)
+    for width in [320, 800, 1140] {
+      tab.resize(width, 800)
+      for part in ["html", ".motors", ".toy[aria-label]"] {
+        expect not tab.overflows_horizontally(css(part))
+      }
     }
   }
 }

@@ -1,5 +1,5 @@
 // The part of a motor's sheet that charts its torque against what the toy needs.
-import ./launch { Torque, axle_torque, grip_torque, rolling_torque, starting_torque }
+import ./launch { Torque, axle_torque, grip_torque, launch_of, rolling_torque, starting_torque }
 import ./motor { Motor }
 import ./ruler { Ruler }
 import ./run { Run, estimate }
@@ -27,8 +27,11 @@ pub view Fading(trial: Trial, toy: Toy) {
   run = estimate(trial.motor, toy)
 
   <section class="stack">
-    <h3>"How it runs"</h3>
-    <p class="story">{story(trial, run)}</p>
+    <h3>
+      "How it runs"
+      if trial.outcome is :mounted(_) { " on {toy.floor.label}, with a full spring" }
+    </h3>
+    <p class="story">{story(trial, toy, run)}</p>
     if trial.outcome is :mounted(_) {
       <Chart motor={trial.motor} toy={toy} used={run.end().unwound}/>
       <dl class="legend">
@@ -43,15 +46,18 @@ pub view Fading(trial: Trial, toy: Toy) {
   </section>
 }
 
-fn story(trial: Trial, run: Run) -> Text {
-  match trial.outcome {
-    :refused(_) => "There's no run to estimate, since none of its orientations works in this toy."
-    :mounted(:stalled) =>
+// This is about the chart's own run, and not the worst of the motor's tries.
+fn story(trial: Trial, toy: Toy, run: Run) -> Text {
+  if trial.outcome is :refused(_) {
+    return "There's no run to estimate, since none of its orientations works in this toy."
+  }
+
+  match launch_of(trial.motor, toy) {
+    :stalled =>
       "Even at full wind, it's too weak to start the toy. Try less weight or a harder floor."
-    :mounted(:stuck) =>
-      "The tires slip before they can start the toy. Try larger wheels or a harder floor."
-    :mounted(:wheelspin) => "Its wheels spin for {slip_time(run)}. {journey(run)}"
-    :mounted(:clean) => journey(run)
+    :stuck => "The tires slip before they can start the toy. Try larger wheels or a harder floor."
+    :wheelspin => "Its wheels spin for {slip_time(run)}. {journey(run)}"
+    :clean => journey(run)
   }
 }
 

@@ -1,5 +1,5 @@
 import test_tabs { css, open_tab }
-import ./reading { enter, open_sheet, open_shelf }
+import ./reading { allow, enter, open_sheet, open_shelf, tick }
 
 with test_tabs
 
@@ -49,4 +49,15 @@ test "a stall and a spin in place get different advice" {
   open_shelf(tab, "still")
   tab.click("About {name}")
   expect tab.has_text(css(".story"), advice)
+}
+
+test "the chart and its story are for the chosen floor and a full spring, and say so" {
+  tab = open_tab("/")
+  tick(tab, "Carpet")
+  allow(tab, 10)
+  open_sheet(tab, "Gecko 11")
+  expect tab.texts(css("dialog .title-bar .badge")) == ["Stalled on Carpet, weak spring"]
+  expect tab.is_visible("How it runs on Wood, with a full spring")
+  expect tab.texts(css(".story")) == ["It goes 10.68 m in 26.8 s, and uses the whole spring."]
+  expect tab.texts(css(".legend .spring dd")) == ["1.800"]
 }

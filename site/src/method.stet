@@ -22,7 +22,18 @@ pub view Method() {
         "The torque fades evenly as the spring unwinds, and a governor holds the speed down. The "
         "toy stops when it's too weak to roll on, or coasts once the spring has run out."
       </li>
-      <li><b>"Winding effort "</b>"is the torque that the last turn of the key takes."</li>
+      <li>
+        <b>"Floors and springs. "</b>
+        "A motor is tried on the chosen floor and each ticked one, with a full spring and with a weak "
+        "one if you allow for it. Springs between those aren't tried. A weak spring has less torque "
+        "throughout, with the same turns, gearing and unloaded speed. The verdict is the worst of the "
+        "tries, and all of them have to pass the filters. Sorting and the histograms go by the least "
+        "distance and time."
+      </li>
+      <li>
+        <b>"Winding effort "</b>
+        "is the torque that the last turn of the key takes, with a full spring."
+      </li>
       <li>
         <b>"Price per toy "</b>
         "is the whole order shared among your toys and rounded up to the fen, so it includes any "

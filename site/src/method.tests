@@ -7,3 +7,10 @@ test "the page states the percentages that the estimates use" with test_tabs {
     expect tab.has_text(css("details"), words)
   }
 }
+
+test "the form and the method both say that springs in between aren't tried" with test_tabs {
+  tab = open_tab("/")
+  expect tab.has_text(css(".toy .hint"), "Springs between those aren't.")
+  tab.click(css("summary", text: "How these estimates are made"))
+  expect tab.has_text(css("details"), "Springs between those aren't tried.")
+}

@@ -2,10 +2,11 @@
 import json { Json }
 import storage
 import ./catalog
+import ./demands { Allowance, Demands }
 import ./examples { Design, Example }
 import ./lineup { Lineup }
 import ./pricing { Quantity }
-import ./toy { Toy }
+import ./toy { Floor, Toy }
 import ./trial { Trial, try_motor }
 import ./wishes { Band, Measure, Wishes }
 
@@ -14,6 +15,7 @@ data Saved {
   toys: Quantity = 2000,
   wishes: Wishes = Wishes {},
   lineup: Lineup = Example.duckling.lineup(),
+  demands: Demands = Demands {},
 }
 
 Saved is Json
@@ -29,7 +31,8 @@ pub live toy = @store.value.toy
 pub live toys = @store.value.toys
 pub live wishes = @store.value.wishes
 pub live lineup = @store.value.lineup
-pub live trials = catalog.motors.map(motor => try_motor(motor, @toy, @toys))
+pub live demands = @store.value.demands
+pub live trials = catalog.motors.map(motor => try_motor(motor, @toy, @toys, @demands))
 
 pub fn trial_of(name: Str) -> Trial? { @trials.first_where(trial => trial.motor.name == name) }
 
@@ -44,6 +47,14 @@ pub fn swap_design(design: Design) -> Design {
 }
 
 pub fn set_toys(count: Quantity) { @store.change(saved => saved.toys = count) }
+
+pub fn set_tick(floor: Floor, is_ticked: Bool) {
+  @store.change(saved => saved.demands = saved.demands.with_tick(floor, is_ticked))
+}
+
+pub fn set_allowance(percent: Allowance) {
+  @store.change(saved => saved.demands.allowance = percent)
+}
 
 pub fn set_band(measure: Measure, band: Band) {
   @store.change(saved => saved.wishes.band(measure) = band)

@@ -1,15 +1,19 @@
 // The finalists' runs, and the clock that they all share.
+import ./launch { Launch, launch_of }
 import ./project
 import ./ruler { Ruler }
 import ./run { Run, estimate }
 import ./trial { Trial }
 
-// A finalist that no longer mounts has no run.
-pub data Entrant { trial: Trial, run: Run? }
+// How a finalist does on the track, which may be better than its verdict.
+pub data Heat { launch: Launch, run: Run }
+
+// A finalist that no longer mounts has no heat.
+pub data Entrant { trial: Trial, heat: Heat? }
 
 pub live lanes = project.lineup.lanes.map(name => entrant(try name))
 
-live runs = @lanes.filter_map(lane => (try lane).run)
+live runs = @lanes.filter_map(lane => (try lane).heat?.run)
 live farthest = @runs.map(run => run.end().meters).max() else 0.0
 
 pub live ruler = Ruler(max(@farthest, 1.0), 8)
@@ -24,10 +28,9 @@ pub var pace = 3
 
 fn entrant(name: Str) -> Entrant? {
   trial = try project.trial_of(name)
-  Entrant {
-    trial,
-    run: if trial.outcome is :mounted(_) { estimate(trial.motor, project.toy) } else { none },
-  }
+  if trial.outcome is :refused(_) { return Entrant { trial, heat: none } }
+  (motor, toy) = (trial.motor, project.toy)
+  Entrant { trial, heat: Heat { launch: launch_of(motor, toy), run: estimate(motor, toy) } }
 }
 
 pub fn play_or_pause() {

@@ -6,6 +6,12 @@ pub fn enter(tab: BrowserTab, label: Str, text: Str) {
   tab.press("enter")
 }
 
+pub const allowance_field = "Allow for a weak spring, %"
+
+pub fn tick(tab: BrowserTab, floor: Str) { tab.click("Must also work on {floor}") }
+
+pub fn allow(tab: BrowserTab, percent: Int) { enter(tab, allowance_field, "{percent}") }
+
 // The numbers on the tabs: matches, filtered out, won't move and won't mount.
 pub fn shelf_counts(tab: BrowserTab) -> Text { tab.texts(css("[role=tab] .count")).join(" ") }
 
@@ -20,6 +26,12 @@ pub fn open_sheet(tab: BrowserTab, name: Str) { tab.click(css(".tray [aria-label
 pub fn row_of(tab: BrowserTab, name: Str) -> Text {
   at = names(tab).find(name) else return "It isn't listed."
   tab.texts(css("tbody tr:nth-child({at + 1}) [data-figure] > *"))[1..].join(" | ")
+}
+
+// One cell of a motor's row, which has to be on the open tab.
+pub fn cell_of(tab: BrowserTab, name: Str, figure: Str) -> Text {
+  at = names(tab).find(name) else return "It isn't listed."
+  tab.texts(css("[data-figure={figure}]"))[at]
 }
 
 // How far along its course something on the track is drawn, in percent.

@@ -13,8 +13,9 @@
 .cell small { display: block; font-size: 0.75rem; font-weight: 400; }
 .cell small:not(.warning) { color: var(--muted-foreground); }
 
-/* Eight columns only fit beside the form if their notes can wrap. */
-.cell small:not(.warning), .cell :global(.badge:not(.success)) { height: auto; white-space: normal; }
+/* Eight columns only fit beside the form if their notes and ranges can wrap. */
+.cell small:not(.warning), .span { white-space: normal; }
+.span span { white-space: nowrap; }
 
 @media (min-width: 46rem) {
   .motors :global(:is(th, td)) { min-width: 0; }

@@ -117,8 +117,18 @@ view Cell(trial: Trial, field: Str) {
         <KeyCaution trial={trial}/>
       }
       "verdict" => <Verdict trial={trial}/>
-      "meters" => <b>{span(trial, "{trial.least.meters}", "{trial.greatest.meters}", "m")}</b>
-      "seconds" => <b>{span(trial, "{trial.least.seconds}", "{trial.greatest.seconds}", "s")}</b>
+      "meters" => <Span
+        trial={trial}
+        least="{trial.least.meters}"
+        greatest="{trial.greatest.meters}"
+        unit="m"
+      />
+      "seconds" => <Span
+        trial={trial}
+        least="{trial.least.seconds}"
+        greatest="{trial.greatest.seconds}"
+        unit="s"
+      />
       "effort" => {
         <b>"{works.key_torque} mN·m"</b>
         <small>"{works.turns} turns"</small>
@@ -137,9 +147,15 @@ view Cell(trial: Trial, field: Str) {
   </div>
 }
 
-fn span(trial: Trial, least: Str, greatest: Str, unit: Str) -> Text {
-  if not trial.outcome.moves() { return "–" }
-  if least == greatest { "{least} {unit}" } else { "{least} to {greatest} {unit}" }
+view Span(trial: Trial, least: Str, greatest: Str, unit: Str) {
+  <b class="span">
+    if trial.outcome.moves() {
+      if least != greatest { <span>"{least} to"</span> " " }
+      <span>"{greatest} {unit}"</span>
+    } else {
+      "–"
+    }
+  </b>
 }
 
 // A refused motor has no orientation to offer, so it gets its size instead.

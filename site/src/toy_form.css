@@ -42,3 +42,5 @@ fieldset, .dial { position: relative; }
 .choice:has(:focus-visible) { outline: 2px solid var(--ring); outline-offset: 2px; }
 .side-name { padding-block: 0.55rem; font-size: 0.8rem; text-transform: capitalize; }
 .swatch { height: 1.9rem; border-radius: 0.3rem; }
+.tick { justify-items: center; padding-block: 0.3rem; }
+.hint { display: block; margin-top: 0.3rem; font-size: 0.75rem; line-height: 1.3; }

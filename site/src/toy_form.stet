@@ -1,5 +1,7 @@
 // The panel in which the designer describes her toy.
+import icons { Icon }
 import widgets/toasts
+import ./demands { Allowance }
 import ./dial { Dial }
 import ./examples { Example }
 import ./geometry { Block, Mm }
@@ -81,6 +83,8 @@ pub view ToyForm(toy: Toy, toys: Quantity) {
       />
     </div>
     <Floors chosen={toy.floor}/>
+    <OtherFloors ticks={project.demands.ticks}/>
+    <WeakSpring allowance={project.demands.allowance}/>
     <div class="dial" on.input={project.set_toys(@draft_toys)}>
       <label for="toys">"Toys to make"</label>
       <input id="toys" inputmode="numeric" value={edit @draft_toys}/>
@@ -160,4 +164,50 @@ view Floors(chosen: Floor) {
       }
     </div>
   </fieldset>
+}
+
+view OtherFloors(ticks: [Floor]) {
+  <fieldset>
+    <legend>"Must also work on"</legend>
+    <div class="choices">
+      for floor in Floor.all {
+        <label class="choice tick">
+          <input
+            type="checkbox"
+            aria-label="Must also work on {floor.label}"
+            checked={ticks.has(floor)}
+            on.change={project.set_tick(floor, checked)}
+          />
+          <Icon name={if ticks.has(floor) { icons.square_check } else { icons.square }}/>
+          {floor.label}
+        </label>
+      }
+    </div>
+  </fieldset>
+}
+
+view WeakSpring(allowance: Allowance) {
+  var draft = allowance
+
+  task follow_project {
+    restart on allowance
+
+    @draft = allowance
+  }
+
+  <div>
+    <div class="dial" on.input={project.set_allowance(@draft)}>
+      <label for="allowance">"Allow for a weak spring, %"</label>
+      <input
+        id="allowance"
+        inputmode="numeric"
+        aria-describedby="springs-tried"
+        value={edit @draft}
+      />
+      <small class="limits">"Enter a whole percent from 0 to 30."</small>
+    </div>
+    <small id="springs-tried" class="hint muted">
+      "A full spring and one this much weaker are tried. Springs between those aren't."
+    </small>
+  </div>
 }

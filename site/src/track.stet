@@ -2,7 +2,7 @@
 import icons { Icon }
 import ./controls { Controls }
 import ./project
-import ./race { Entrant }
+import ./race { Entrant, Heat }
 import ./run { Run, Sample }
 import ./runner { Runner }
 import ./sheet { SheetLink }
@@ -20,8 +20,8 @@ pub view Track() {
           if lane is some(entrant) { <Nameplate entrant={entrant}/> }
         </div>
         <div class="floor floor-{project.toy.floor.name}">
-          if lane is some(entrant) and entrant.run is some(run) {
-            <Course trial={entrant.trial} run={run}/>
+          if lane is some(entrant) and entrant.heat is some(heat) {
+            <Course trial={entrant.trial} heat={heat}/>
           } else if lane is some(entrant) {
             <p class="notice">"Won't mount: {entrant.trial.outcome.label().lower_ascii()}"</p>
           } else {
@@ -48,7 +48,7 @@ pub view Track() {
 }
 
 fn has_hidden_key(entrant: Entrant) -> Bool {
-  entrant.run is not none and entrant.trial.key_side() == :left
+  entrant.heat is not none and entrant.trial.key_side() == :left
 }
 
 fn percent(meters: F64) -> F64 { (race.ruler.share(meters) * 100.0).round_to(2) }
@@ -65,7 +65,7 @@ view Nameplate(entrant: Entrant) {
       <small class="muted">"{words.money(trial.per_toy)} per toy"</small>
     }
     <KeyCaution trial={trial}/>
-    if entrant.run is some(run) { <Gauges name={name} now={run.at(race.seconds)}/> }
+    if entrant.heat is some(heat) { <Gauges name={name} now={heat.run.at(race.seconds)}/> }
   </div>
   <button class="ghost icon small" aria-label="Withdraw {name}" on.click={project.withdraw(name)}>
     <Icon name={icons.x}/>
@@ -86,23 +86,23 @@ view Footprints(run: Run) {
   }
 }
 
-view Course(trial: Trial, run: Run) {
-  live now = run.at(race.seconds)
-  live finish = percent(run.end().meters)
+view Course(trial: Trial, heat: Heat) {
+  live now = heat.run.at(race.seconds)
+  live finish = percent(heat.run.end().meters)
 
   <div class="course">
-    if trial.outcome.moves() {
-      <Footprints run={run}/>
+    if heat.launch.moves {
+      <Footprints run={heat.run}/>
       <div class="trail" style.width="{percent(@now.meters)}%"></div>
       <div class="finish" style.left="{@finish}%">
         // The sign slides along its post, so that it never sticks out past either end.
         <span style.translate="{-@finish}%">
-          {Finish(run).label()}
-          if trial.outcome is :mounted(:wheelspin) { " · wheelspin" }
+          {Finish(heat.run).label()}
+          if heat.launch == :wheelspin { " · wheelspin" }
         </span>
       </div>
     } else {
-      <p class="notice failed">{trial.outcome.label()}</p>
+      <p class="notice failed">{heat.launch.label}</p>
     }
     <div class="toy" style.left="{percent(@now.meters)}%">
       <Runner

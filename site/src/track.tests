@@ -1,5 +1,5 @@
 import test_tabs { BrowserTab, css, open_tab }
-import ./reading { enter, left_of, open_shelf }
+import ./reading { enter, left_of, open_shelf, tick }
 
 with test_tabs
 
@@ -208,4 +208,11 @@ test "on a phone, a marked lane's name stands clear of the lane above" {
     above = tab.bounding_box(css(".lane-{lane - 1} .floor"))
     expect tab.bounding_box(css(".lane-{lane} .nameplate")).y - (above.y + above.height) >= 10.0
   }
+}
+
+test "the race is on the chosen floor, whatever happens on the others" {
+  tab = open_tab("/")
+  for floor in ["Glazed tile", "Shaggy rug"] { tick(tab, floor) }
+  expect tab.texts(css(".finish"))
+    == ["10.68 m in 26.8 s", "9.38 m in 17.0 s", "4.26 m in 14.3 s · wheelspin"]
 }

@@ -1,3 +1,5 @@
+.badge:not(.success) { height: auto; padding-block: 0.2rem; line-height: 1.25; white-space: normal; }
+
 .caution {
   display: flex;
   gap: 0.25rem;
