@@ -1,5 +1,5 @@
 // The finalists' runs, and the clock that they all share.
-import ./launch { Launch, launch_of }
+import ./launch { Launch, Loss, launch_of }
 import ./project
 import ./ruler { Ruler }
 import ./run { Run, estimate }
@@ -10,6 +10,8 @@ pub data Heat { launch: Launch, run: Run }
 
 // A finalist that no longer mounts has no heat.
 pub data Entrant { trial: Trial, heat: Heat? }
+
+live loss: Loss = if @has_weak_springs { project.demands.allowance } else { 0 }
 
 pub live lanes = project.lineup.lanes.map(name => entrant(try name))
 
@@ -25,12 +27,16 @@ pub live is_over = @seconds >= @duration
 pub var seconds = 0.0
 pub var is_playing = false
 pub var pace = 3
+pub var has_weak_springs = false
 
 fn entrant(name: Str) -> Entrant? {
   trial = try project.trial_of(name)
   if trial.outcome is :refused(_) { return Entrant { trial, heat: none } }
   (motor, toy) = (trial.motor, project.toy)
-  Entrant { trial, heat: Heat { launch: launch_of(motor, toy), run: estimate(motor, toy) } }
+  Entrant {
+    trial,
+    heat: Heat { launch: launch_of(motor, toy, @loss), run: estimate(motor, toy, @loss) },
+  }
 }
 
 pub fn play_or_pause() {
@@ -41,6 +47,8 @@ pub fn play_or_pause() {
 pub fn pause_at(time: F64) { (@seconds, @is_playing) = (min(time, @duration), false) }
 
 pub fn set_pace(chosen: Int) { @pace = chosen }
+
+pub fn set_weak_springs(is_on: Bool) { @has_weak_springs = is_on }
 
 task advance {
   run while @is_playing
@@ -59,7 +67,7 @@ task advance {
 }
 
 task return_to_start {
-  restart on project.toy, project.lineup
+  restart on project.toy, project.lineup, @loss
 
   pause_at(0.0)
 }

@@ -1,5 +1,5 @@
 import test_tabs { BrowserTab, css, open_tab, wait }
-import ./reading { enter, left_of }
+import ./reading { allow, enter, left_of, tick }
 
 with test_tabs
 
@@ -69,4 +69,18 @@ test "there's no race when no finalist can move" {
   expect tab.is_disabled("Let them go")
   for name in ["Gecko 11", "Carp 15", "Firefly 6"] { tab.click("Withdraw {name}") }
   expect tab.is_disabled("Let them go") and tab.count(css(".runner")) == 0
+}
+
+test "the race is called back when its springs change, but not for the other tries" {
+  set_time_limit(120s)
+  tab = open_tab("/")
+  tab.type("Race time", "10")
+  tick(tab, "Carpet")
+  allow(tab, 10)
+  expect clock(tab) == 10.0
+  tab.click("Race the weak springs")
+  expect clock(tab) == 0.0
+  tab.type("Race time", "10")
+  allow(tab, 20)
+  expect clock(tab) == 0.0
 }

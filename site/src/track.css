@@ -1,3 +1,5 @@
+.springs { display: flex; gap: 0.5rem; align-items: center; width: fit-content; margin-bottom: 0.6rem; font-size: 0.85rem; }
+
 .track { display: grid; gap: 3px; margin: 0; padding: 0; list-style: none; }
 .lane { --toy-width: 3.6rem; display: grid; grid-template-columns: 12.5rem 1fr; gap: 0 0.4rem; margin: 0; }
 
@@ -20,6 +22,9 @@
 
 .notice { place-self: center start; margin-inline: 0.75rem; padding: 0.1rem 0.6rem; border-radius: 1rem; background: #fffb; font-size: 0.8rem; }
 .notice.failed { background: #a8301f; color: white; font-weight: 600; }
+
+.worst { padding: 0.1rem 0.6rem; border-radius: 0.35rem 0.35rem 0 0; background: #a8301f; color: white; font-size: 0.78rem; font-weight: 600; }
+.worst + .course { min-height: 3.9rem; }
 
 /* A course begins at the starting line, and a toy is placed by its nose. */
 .course { position: relative; display: grid; margin-inline: calc(var(--toy-width) + 0.4rem) 1.2rem; }

@@ -12,6 +12,7 @@ import ./words
 
 pub view Track() {
   <div class="title-bar"><h2>"The finalists"</h2><Controls/></div>
+  if project.demands.allowance > 0 { <SpringSwitch/> }
   <ol class="track">
     for at, lane in race.lanes key at {
       <li class="lane lane-{at + 1}">
@@ -21,6 +22,7 @@ pub view Track() {
         </div>
         <div class="floor floor-{project.toy.floor.name}">
           if lane is some(entrant) and entrant.heat is some(heat) {
+            if fails_a_try(entrant.trial) { <p class="worst">{entrant.trial.verdict()}</p> }
             <Course trial={entrant.trial} heat={heat}/>
           } else if lane is some(entrant) {
             <p class="notice">"Won't mount: {entrant.trial.outcome.label().lower_ascii()}"</p>
@@ -46,6 +48,21 @@ pub view Track() {
     </div>
   </div>
 }
+
+view SpringSwitch() {
+  <label class="springs">
+    <input
+      type="checkbox"
+      role="switch"
+      checked={race.has_weak_springs}
+      on.change={race.set_weak_springs(checked)}
+    />
+    "Race the weak springs"
+  </label>
+}
+
+// With a single try, the course itself says all that there is to say.
+fn fails_a_try(trial: Trial) -> Bool { trial.blamed is not none and not trial.outcome.moves() }
 
 fn has_hidden_key(entrant: Entrant) -> Bool {
   entrant.heat is not none and entrant.trial.key_side() == :left
@@ -102,7 +119,9 @@ view Course(trial: Trial, heat: Heat) {
         </span>
       </div>
     } else {
-      <p class="notice failed">{heat.launch.label}</p>
+      <p class="notice failed">
+        {heat.launch.label} if fails_a_try(trial) { " here" }
+      </p>
     }
     <div class="toy" style.left="{percent(@now.meters)}%">
       <Runner

@@ -1,5 +1,5 @@
 import test_tabs { BrowserTab, css, open_tab }
-import ./reading { enter, left_of, open_shelf, tick }
+import ./reading { allow, enter, left_of, open_shelf, shelf_counts, tick }
 
 with test_tabs
 
@@ -215,4 +215,48 @@ test "the race is on the chosen floor, whatever happens on the others" {
   for floor in ["Glazed tile", "Shaggy rug"] { tick(tab, floor) }
   expect tab.texts(css(".finish"))
     == ["10.68 m in 26.8 s", "9.38 m in 17.0 s", "4.26 m in 14.3 s · wheelspin"]
+}
+
+const switch = "Race the weak springs"
+
+test "a finalist that stalls in another try still runs here, and its lane gives the verdict" {
+  tab = open_tab("/")
+  tick(tab, "Carpet")
+  expect tab.count(css(".worst")) == 0 and not tab.is_visible(switch)
+  allow(tab, 10)
+  expect tab.texts(css(".lane-1 .finish")) == ["10.68 m in 26.8 s"]
+  expect tab.texts(css(".lane-1 .worst")) == ["Stalled on Carpet, weak spring"]
+  expect tab.count(css(".worst")) == 2 and tab.count(css(".lane-3 .worst")) == 0
+}
+
+test "the switch races the weak springs, and changes nothing in the table" {
+  set_time_limit(120s)
+  tab = open_tab("/")
+  tick(tab, "Carpet")
+  allow(tab, 10)
+  rows = tab.texts(css("tbody tr"))
+  tab.click(switch)
+  expect tab.texts(css(".lane-1 .finish")) == ["10.67 m in 28.5 s"]
+  expect tab.texts(css("tbody tr")) == rows and shelf_counts(tab) == "6 0 24 30"
+  tab.click("Carpet")
+  tab.type("Race time", "10")
+  expect tab.texts(css(".finish")) == ["3.13 m in 21.5 s"]
+    and tab.count(css(".lane-3 .finish")) == 1
+  expect tab.texts(css(".notice.failed")) == ["Stalled here", "Stalled here"]
+  expect left_of(tab, ".lane-1 .toy") == 0.0 and left_of(tab, ".lane-2 .toy") == 0.0
+
+  // Without an allowance there's no switch, and the springs are full.
+  allow(tab, 0)
+  expect not tab.is_visible(switch) and tab.count(css(".finish")) == 3
+}
+
+test "a lane tells what happens here apart from its row's verdict" {
+  tab = open_tab("/")
+  tab.click("Robot")
+  tab.click("Race Gecko 5")
+  tab.click("Shaggy rug")
+  expect tab.texts(css(".lane-4 .floor p")) == ["Spins in place"]
+  allow(tab, 10)
+  expect tab.texts(css(".lane-4 .floor p"))
+    == ["Stalled on Shaggy rug, weak spring", "Spins in place here"]
 }
