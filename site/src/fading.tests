@@ -27,7 +27,7 @@ test "the sheet says how long the wheels spin" {
 
   // The rims start at 0.676 m/s, and the toy closes on them at 1.64 m/s².
   expect tab.has_text(css(".story"), "Its wheels spin for 0.4 s.")
-  expect tab.texts(css("dialog .badge")) == ["Wheelspin"]
+  expect tab.texts(css("dialog .title-bar .badge")) == ["Wheelspin"]
   expect tab.texts(css(".results svg text")).last() == "7 turns later"
 }
 

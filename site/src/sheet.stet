@@ -1,6 +1,7 @@
 // A dialog with all that's known about one motor.
 import icons { Icon }
 import widgets/dialog
+import ./coping { Coping }
 import ./costing { Costing }
 import ./fading { Fading }
 import ./finalists { FinalistButton }
@@ -34,6 +35,9 @@ pub view Sheet() {
     <div class="parts">
       <Fitting casing={trial.motor.casing} best={trial.orientation} toy={project.toy}/>
       <div class="results">
+        if trial.outcome is :mounted(_) {
+          <Coping motor={trial.motor} toy={project.toy} demands={project.demands}/>
+        }
         <Fading trial={trial} toy={project.toy}/>
         <Costing prices={trial.motor.prices} toys={project.toys}/>
       </div>

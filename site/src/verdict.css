@@ -1,4 +1,4 @@
-.badge:not(.success) { height: auto; padding-block: 0.2rem; line-height: 1.25; white-space: normal; }
+.badge:not(.success) { max-width: 100%; height: auto; padding-block: 0.2rem; line-height: 1.25; white-space: normal; }
 
 .caution {
   display: flex;
