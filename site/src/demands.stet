@@ -98,7 +98,7 @@ spec fn badness(launch: Launch) -> Int {
   }
 }
 
-spec fn stalls_somewhere(motor: Motor, toy: Toy, demands: Demands, loss: Loss) -> Bool {
+pub spec fn stalls_somewhere(motor: Motor, toy: Toy, demands: Demands, loss: Loss) -> Bool {
   any floor: Floor {
     (floor == toy.floor or demands.ticks.has(floor))
       and launch_of(motor, Toy { ..toy, floor }, loss) == :stalled

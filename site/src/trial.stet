@@ -1,14 +1,16 @@
 // Tries a motor in a toy, which brings together how it mounts, how it runs and what it costs.
-import ./demands { Condition, Demands, has_several_tries, is_tried, is_worst_try, launch_in }
+import ./demands {
+  Condition, Demands, has_several_tries, is_tried, is_worst_try, launch_in, stalls_somewhere,
+}
 import ./geometry { Orientation, Side }
-import ./launch { Launch, axle_torque, starting_torque }
+import ./launch { Launch, axle_torque, launch_of, starting_torque }
 import ./motor { Motor }
 import ./mounting {
   Fault, best_orientation, fault_of, is_key_behind_wheel, is_sound, wheel_covers_key,
 }
 import ./pricing { Quantity, Quote, Yuan }
 import ./run { Run, estimate }
-import ./toy { Toy }
+import ./toy { Floor, Toy }
 
 pub type Meters = Decimal(2)
 pub type Seconds = Decimal(1)
@@ -87,13 +89,19 @@ pub fn try_motor(motor: Motor, toy: Toy, toys: Quantity, demands: Demands = Dema
     }
   }
 
+  claim if result.outcome is :mounted(launch) {
+    launch.moves == every tried: Condition {
+      if is_tried(tried, toy, demands) { launch_in(tried, motor, toy).moves }
+    }
+  }
+
   claim (result.blamed is not none)
     == (result.outcome is :mounted(:wheelspin | :stuck | :stalled)
       and has_several_tries(toy, demands))
   claim if result.blamed is some(blamed) { is_worst_try(blamed, motor, toy, demands) }
+  claim result.orientation == best_orientation(motor.casing, toy)
   claim if result.outcome is :refused(fault) {
-    result.orientation == best_orientation(motor.casing, toy)
-      and fault_of(motor.casing, result.orientation, toy) == fault
+    fault_of(motor.casing, result.orientation, toy) == fault
   }
 
   claim result.has_key_behind_wheel
@@ -134,14 +142,17 @@ fn extremes(motor: Motor, toy: Toy, demands: Demands) -> (Finish, Finish) {
   claim spans_the_tries(result.0, result.1, motor, toy, demands)
 
   finishes = demands.conditions(toy).map(tried => finish_of(motor, toy, tried))
-  (meters, seconds) =
-    (finishes.map(end => end.meters).sorted(), finishes.map(end => end.seconds).sorted())
-  last = finishes.size - 1
+  shortest = finishes.min_by(end => end.meters) else no_tries()
+  farthest = finishes.max_by(end => end.meters) else no_tries()
+  briefest = finishes.min_by(end => end.seconds) else no_tries()
+  longest = finishes.max_by(end => end.seconds) else no_tries()
   (
-    Finish { meters: meters[0], seconds: seconds[0] },
-    Finish { meters: meters[last], seconds: seconds[last] },
+    Finish { meters: shortest.meters, seconds: briefest.seconds },
+    Finish { meters: farthest.meters, seconds: longest.seconds },
   )
 }
+
+fn no_tries() -> never { panic("the chosen floor always counts") }
 
 // Every try is between the two, and each of their four figures is some try's.
 pub spec fn spans_the_tries(
@@ -176,4 +187,66 @@ pub fn to_meters(meters: F64) -> Meters {
 
 pub fn to_seconds(seconds: F64) -> Seconds {
   Seconds.from_float(seconds, :half_up) else panic("every run ends")
+}
+
+pub proof fn a_stall_means_too_little_spare_torque(
+  motor: Motor,
+  toy: Toy,
+  toys: Quantity,
+  demands: Demands,
+) {
+  spec spare = demands.spare_torque(motor, toy)
+  claim if try_motor(motor, toy, toys, demands) returns trial
+      and trial.outcome is :mounted(launch) {
+    (launch == :stalled) == (spare is none or demands.allowance > (spare else 0))
+  }
+
+  spec worst = demands.worst_try(motor, toy)
+  prove every floor: Floor {
+    if demands.counts(floor, toy) and launch_in(worst, motor, toy) != :stalled {
+      is_tried(Condition { floor, loss: demands.allowance }, toy, demands)
+        and launch_in(Condition { floor, loss: demands.allowance }, motor, toy) != :stalled
+    }
+  }
+
+  prove if launch_in(worst, motor, toy) != :stalled {
+    not stalls_somewhere(motor, toy, demands, demands.allowance)
+  }
+
+  prove stalls_somewhere(motor, toy, demands, 0) == (spare is none)
+  prove stalls_somewhere(motor, toy, demands, demands.allowance)
+    == (spare is none or demands.allowance > (spare else 0))
+}
+
+pub proof fn the_demands_change_no_mounting_or_price(
+  motor: Motor,
+  toy: Toy,
+  toys: Quantity,
+  demands: Demands,
+) {
+  claim if try_motor(motor, toy, toys, Demands {}) returns plain
+      and try_motor(motor, toy, toys, demands) returns trial {
+    trial.orientation == plain.orientation
+      and trial.has_key_behind_wheel == plain.has_key_behind_wheel
+      and trial.quote == plain.quote
+      and trial.per_toy == plain.per_toy
+      and if trial.outcome is :refused(_) or plain.outcome is :refused(_) {
+        trial.outcome == plain.outcome
+      }
+  }
+}
+
+pub proof fn with_no_demands_there_is_just_the_toys_own_run(
+  motor: Motor,
+  toy: Toy,
+  toys: Quantity,
+) {
+  claim if try_motor(motor, toy, toys, Demands {}) returns trial {
+    trial.blamed is none
+      and trial.least == trial.greatest
+      and if trial.outcome is :mounted(launch) { launch == launch_of(motor, toy) }
+      and if trial.outcome.moves() {
+        trial.least == finish_of(motor, toy, Condition { floor: toy.floor, loss: 0 })
+      }
+  }
 }

@@ -1,11 +1,11 @@
 // The designer's filters, and the shelf that they put each motor on.
-import ./demands { Demands }
-import ./launch { axle_torque, starting_torque }
+import ./demands { Allowance, Condition, Demands, is_tried, launch_in }
+import ./launch { a_weaker_spring_never_gets_a_toy_moving, axle_torque, starting_torque }
 import ./motor { Motor }
 import ./mounting { is_sound }
 import ./pricing { Quantity }
-import ./toy { Toy }
-import ./trial { Finish, Trial, try_motor }
+import ./toy { Floor, Toy }
+import ./trial { Finish, Trial, finish_of, try_motor }
 
 pub type Measure = distance | time | effort | price
 
@@ -95,4 +95,73 @@ pub proof fn a_match_is_safe_to_order(
 
   // A minimum order can't take the bill past the budget.
   claim if wishes.price.high is some(fen) { trial.quote.total.units <= fen * toys }
+
+  prove is_tried(Condition { floor: toy.floor, loss: 0 }, toy, demands)
+  prove identical(toy.on(toy.floor), toy)
+}
+
+pub proof fn a_match_works_in_every_try(
+  motor: Motor,
+  toy: Toy,
+  toys: Quantity,
+  demands: Demands,
+  wishes: Wishes,
+) {
+  claim if try_motor(motor, toy, toys, demands) returns trial {
+    (wishes.shelf_of(trial) == :offered)
+      == (trial.outcome is :mounted(_)
+        and is_within(motor.works.key_torque, wishes.effort)
+        and is_within(trial.per_toy.units, wishes.price)
+        and every tried: Condition {
+          if is_tried(tried, toy, demands) {
+            launch_in(tried, motor, toy).moves and ends_within(finish_of(motor, toy, tried), wishes)
+          }
+        })
+  }
+}
+
+pub proof fn ticking_a_floor_never_adds_a_match(
+  motor: Motor,
+  toy: Toy,
+  toys: Quantity,
+  demands: Demands,
+  wishes: Wishes,
+  floor: Floor,
+) {
+  spec ticked = demands.with_tick(floor, true)
+  claim if try_motor(motor, toy, toys, demands) returns before
+      and try_motor(motor, toy, toys, ticked) returns after {
+    if wishes.shelf_of(after) == :offered { wishes.shelf_of(before) == :offered }
+  }
+
+  prove every tried: Condition {
+    if is_tried(tried, toy, demands) { is_tried(tried, toy, ticked) }
+  }
+
+  a_match_works_in_every_try(motor, toy, toys, demands, wishes)
+  a_match_works_in_every_try(motor, toy, toys, ticked, wishes)
+}
+
+pub proof fn a_larger_allowance_never_gets_a_motor_moving(
+  motor: Motor,
+  toy: Toy,
+  toys: Quantity,
+  demands: Demands,
+  wishes: Wishes,
+  allowance: Allowance,
+) {
+  spec raised = Demands { ..demands, allowance }
+
+  require allowance >= demands.allowance
+
+  claim if try_motor(motor, toy, toys, demands) returns before
+      and try_motor(motor, toy, toys, raised) returns after {
+    if wishes.shelf_of(before) == :still { wishes.shelf_of(after) == :still }
+  }
+
+  spec worst = demands.worst_try(motor, toy)
+  spec weakest = Condition { ..worst, loss: allowance }
+  a_weaker_spring_never_gets_a_toy_moving(motor, toy.on(worst.floor), worst.loss, allowance)
+  prove is_tried(weakest, toy, raised)
+  prove if launch_in(weakest, motor, toy).moves { launch_in(worst, motor, toy).moves }
 }
