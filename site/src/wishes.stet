@@ -97,7 +97,6 @@ pub proof fn a_match_is_safe_to_order(
   claim if wishes.price.high is some(fen) { trial.quote.total.units <= fen * toys }
 
   prove is_tried(Condition { floor: toy.floor, loss: 0 }, toy, demands)
-  prove identical(toy.on(toy.floor), toy)
 }
 
 pub proof fn a_match_works_in_every_try(
@@ -138,8 +137,9 @@ pub proof fn ticking_a_floor_never_adds_a_match(
     if is_tried(tried, toy, demands) { is_tried(tried, toy, ticked) }
   }
 
-  a_match_works_in_every_try(motor, toy, toys, demands, wishes)
+  // A match passes every try, and the tries before the tick are among those after it.
   a_match_works_in_every_try(motor, toy, toys, ticked, wishes)
+  a_match_works_in_every_try(motor, toy, toys, demands, wishes)
 }
 
 pub proof fn a_larger_allowance_never_gets_a_motor_moving(
@@ -161,6 +161,8 @@ pub proof fn a_larger_allowance_never_gets_a_motor_moving(
 
   spec worst = demands.worst_try(motor, toy)
   spec weakest = Condition { ..worst, loss: allowance }
+
+  // The floor where it failed is still tried, and with a spring that's no stronger.
   a_weaker_spring_never_gets_a_toy_moving(motor, toy.on(worst.floor), worst.loss, allowance)
   prove is_tried(weakest, toy, raised)
   prove if launch_in(weakest, motor, toy).moves { launch_in(worst, motor, toy).moves }
