@@ -45,8 +45,9 @@ Your toy, ticks, allowance, filters and finalists are saved in the browser.
 
 ## The rules, and what's proved
 
-These are proved for any motor and toy, whenever the calculation returns. Each proof stops at the
-value that's handed to the page, so that the page shows it is only tested. The files are in site/src.
+These are proved for any motor, toy, ticks and allowance, whenever the calculation returns. Each proof
+stops at the value that's handed to the page, so that the page shows it is only tested. The files are
+in site/src.
 
 - **A motor is offered only in an orientation that fits the cavity, puts the key on an allowed side,
   drives forward and clears the floor.** It's said not to mount only if none of its 24 orientations
@@ -64,18 +65,30 @@ value that's handed to the page, so that the page shows it is only tested. The f
   (mounting.stet, trial.stet)
 - **Each side but the bottom can be allowed for the key,** and allowing or forbidding one changes
   nothing else. (toy.stet)
-- **A motor that mounts is marked as stalled exactly when its torque is less than the toy needs to
-  start.** Its distance and time are then zero, and it's always under "Won't move". More weight or a
-  softer floor never cures a stall, and a spring too weak even for perfect gears always stalls. The
-  four torques follow their formulas, with supplies rounded down and needs rounded up. The claims
-  read the floors' figures from the code's table, so those are only tested. (launch.stet, run.stet,
-  trial.stet, wishes.stet)
+- **A motor that mounts is marked as stalled exactly when, in some try, its torque is less than the
+  toy needs to start.** That's just when a full spring stalls on a floor that counts, or the allowance
+  exceeds its spare torque. Its distance and time are then zero, and it's always under "Won't move".
+  More weight, a softer floor or a weaker spring never cures a stall, and a spring too weak even for
+  perfect gears always stalls. The four torques follow their formulas, with supplies rounded down and
+  needs rounded up. The claims read the floors' figures from the code's table, so those are only
+  tested. (launch.stet, demands.stet, run.stet, trial.stet, wishes.stet)
+- **The verdict is the worst of a motor's tries, and names the floor and spring that the rule above
+  gives.** Putting that into words is only tested. The spare torque is the greatest loss that stalls
+  on no floor that counts. (demands.stet, trial.stet)
+- **Ticking a floor never adds a match, and raising the allowance never takes a motor off "Won't
+  move".** Ticking or unticking one changes no other tick, nor the allowance. (wishes.stet,
+  demands.stet)
+- **Neither setting changes an orientation, a key's mark, a price or a refusal to mount.** With no
+  ticks and 0%, a motor has the verdict and the figures of one run, on the chosen floor with a full
+  spring, and names no floor. (trial.stet)
 - **A quote is exact to the fen, for whatever price list the motor has.** It's for the number of toys
   or the minimum order, whichever is more, at the price of the largest break that it reaches. When a
   larger order is suggested, no order that covers your toys costs less. (pricing.stet)
-- **The matches are exactly the motors that move and are within all four filters.** A minimum order
-  can't take a match's bill past your top price times your number of toys. The distance and time
-  that the filters judge are only tested, and so is turning a slider into a limit. (wishes.stet)
+- **The matches are exactly the motors that move and are within all four filters, on every floor that
+  counts and with both springs.** A moving motor's least and greatest figures are those of its tries.
+  A minimum order can't take a match's bill past your top price times your number of toys. Working
+  out each try's distance and time is only tested, and so is turning a slider into a limit.
+  (wishes.stet, trial.stet)
 - **A motor gets a lane whenever one is free, and never a second.** Entering or withdrawing it leaves
   the other finalists in their lanes. Reading a save frees just the lanes whose motor isn't in the
   catalog, or is in an earlier lane too. What Race and Replace ask for is only tested. (lineup.stet)
@@ -87,22 +100,26 @@ value that's handed to the page, so that the page shows it is only tested. The f
 ## What's only tested
 
 - **Distance and time** are within 0.2% of a slow simulation of the same physics, before they're
-  rounded for the page. All sixty motors are tried on every floor: in a grid of toys from the least
-  to the greatest, in random toys, and in toys that barely use up the spring, where the time is
-  hardest to get right. Neither was compared with a real toy. The page says how the estimate works.
+  rounded for the page. All sixty motors are tried on every floor, with full springs and weak ones:
+  in a grid of toys from the least to the greatest, in random toys, and in toys that barely use up
+  the spring, where the time is hardest to get right. Neither was compared with a real toy. The page
+  says how the estimate works.
 - **The catalog's own figures.** Each motor is compared with its data sheet in site/src/golden, and
   is quoted on both sides of each break in its price list there. Those files began as copies of the
   catalog, so they catch a later slip. A change that's meant has to be made in both.
 - **The floors' figures** are those in the table below. The slow simulation has its own copy.
 - **That a run goes only forward and comes to rest,** and slips just when it's marked as wheelspin.
-- **That a typed size or weight is used exactly,** with up to 500 zeros after its tenths.
+- **That a typed size or weight is used exactly,** with up to 500 zeros after its tenths, and that a
+  comma is taken only for thousands.
 - **That each filter can set a limit just above any motor's figure,** in random and extreme toys.
 - **That Undo brings back whatever an example or another Undo replaced.**
+- **That the ticks and the allowance are saved,** that an older save opens without them, and that
+  examples, Undo and "Clear filters" leave them alone.
 - **All that the page shows and does:** the form, the table, the sliders, the drawings, the marks
-  for a key behind a wheel, the chart, the race and saving. Page tests read words, figures and shapes
-  back, and compare them with answers that were worked out separately. For two toys, they compare
-  every motor's verdict and figures in the table with what was calculated. They also try wrong
-  entries, two tabs at once, narrow screens and random use.
+  for a key behind a wheel, the sheet's floors, the chart, the race, its keys and saving. Page tests
+  read words, figures and shapes back, and compare them with answers that were worked out separately.
+  For two toys with a single try, they compare every motor's verdict and figures in the table with
+  what was calculated. They also try wrong entries, two tabs at once, narrow screens and random use.
 
 ## What's checked as it runs
 
@@ -128,6 +145,10 @@ value that's handed to the page, so that the page shows it is only tested. The f
 - The sheet's chart shows the chosen floor and a full spring, whichever springs are racing.
 - The track's switch isn't saved. The race goes back to the line when its springs change, but not
   when a floor is ticked.
+- A finalist that stays on the line says why, as in "Spins in place here", beneath its row's verdict.
+- The track shows a toy's right side, so a key on its left is drawn as a dashed outline.
+- Spare torque is only about stalling, so a motor that spins in place may have some.
+- Sorting by verdict goes by its name, and not by the floor that it blames.
 - A motor that spins its wheels but gets away is offered, with a warning. One that spins in place
   isn't.
 - Winding effort is the torque of the key's last turn.
@@ -162,7 +183,7 @@ ahead of the axle the floor pushes back on a rolling wheel.
 The page uses the starter's look, icons, extra/data_table, and the dialog, tabs, toasts, tooltips and
 range slider. It leaves out four that might have fitted:
 
-- The combobox's MultiSelect, since five sides are quicker to see and tick as checkboxes.
+- The combobox's MultiSelect, since five sides or floors are quicker to see and tick as checkboxes.
 - extra/sortable, since the order of the lanes means nothing.
 - extra/panes, since the form has one useful width, and stacks on a phone.
 - extra/zoomable, since a drawing has only a few shapes, and its sizes are written under it.
