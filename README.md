@@ -10,10 +10,10 @@ tried in Chromium.
 2. **Filter** by distance, running time, winding effort and price. Motors that are filtered out,
    won't move or won't mount stay on tabs of their own. One whose key is behind a wheel is marked.
 3. **Click a motor's name** for scale drawings of its orientations, its run on each floor, its spare
-   torque, a chart of its fading torque and its price breaks.
+   torque, a chart of its fading torque and its price breaks. You can choose its orientation there.
 4. **Press Race** on up to four motors, and let them go. You can pause the race or scrub through it.
 
-Your toy, ticks, allowance, filters and finalists are saved in the browser.
+Your toy, ticks, allowance, filters, finalists and chosen orientations are saved in the browser.
 
     stet run --watch    # serves the page, and needs Node 22.15 or later
     stet test           # some tests need Chromium
@@ -42,6 +42,21 @@ Your toy, ticks, allowance, filters and finalists are saved in the browser.
 - **The track** runs on the chosen floor, with full springs unless its switch is on. A finalist that
   won't move in some try keeps its lane, which gives its row's verdict even if it runs there. Each
   key is drawn on the side that its row gives.
+
+## Choosing a motor's orientation
+
+- **"Use this way"** on a motor's sheet chooses the orientation that you're looking at, if it works.
+  Only looking changes nothing. A motor has at most one choice, a new one replaces it, and **"Let the
+  page choose"** gives it up. With no choice, it's mounted in the first orientation that works.
+- **A motor's row, its key on the track and its newly opened sheet always agree on how it's
+  mounted.** The row and the sheet's list mark a choice that's in use as "Your choice".
+- **A choice changes no verdict, tab, distance, time or price, and nothing about another motor.**
+- **If a change to the toy rules your choice out, it's set aside, and comes back by itself when it
+  works again.** A motor is never offered in an orientation that doesn't work, so until then it's
+  mounted, or refused, as if you hadn't chosen. Its row and its sheet say "Choice set aside" in place
+  of "Your choice", and you can still replace the choice or give it up.
+- Choices are part of your design, so an example clears them and Undo brings them back. "Clear
+  filters" and leaving the track don't touch them. A fresh page or an older save has none.
 
 ## The rules, and what's proved
 
