@@ -1,4 +1,5 @@
 // Tries a motor in a toy, which brings together how it mounts, how it runs and what it costs.
+import ./choices { Choices }
 import ./demands {
   Condition, Demands, has_several_tries, is_tried, is_worst_try, launch_in, stalls_somewhere,
 }
@@ -48,10 +49,12 @@ pub fn finish_of(motor: Motor, toy: Toy, condition: Condition) -> Finish {
 
 // If the motor was refused, `orientation` is its nearest miss. Otherwise `outcome` is the worst of
 // its tries, and `blamed` is the try that the verdict names, if any. `least` and `greatest` may
-// each take their distance from one try and their time from another.
+// each take their distance from one try and their time from another. `choice` is the orientation
+// that the designer chose, whether or not it works in this toy.
 pub data Trial {
   motor: Motor,
   orientation: Orientation,
+  choice: Orientation?,
   outcome: Outcome,
   blamed: Condition?,
   has_key_behind_wheel: Bool,
@@ -63,13 +66,22 @@ pub data Trial {
 
 pub fn Trial.key_side(self) -> Side { @orientation.side_of(@motor.casing.key_face) }
 
+// A refused motor isn't mounted at all, even if its nearest miss is the way that she chose.
+pub fn Trial.is_as_chosen(self) -> Bool { @outcome is :mounted(_) and @choice == @orientation }
+
 pub fn Trial.verdict(self) -> Text {
   blamed = @blamed else return @outcome.label()
   "{@outcome.label()} on {blamed.floor.label}{if blamed.loss > 0 { ", weak spring" } else { "" }}"
 }
 
-pub fn try_motor(motor: Motor, toy: Toy, toys: Quantity, demands: Demands = Demands {}) -> Trial {
-  claim result.motor == motor
+pub fn try_motor(
+  motor: Motor,
+  toy: Toy,
+  toys: Quantity,
+  demands: Demands = Demands {},
+  choices: Choices = Choices {},
+) -> Trial {
+  claim result.motor == motor and result.choice == choices.way_of(motor.name)
   claim if result.outcome is :mounted(_) {
     is_sound(motor.casing, result.orientation, toy)
   } else {
@@ -99,7 +111,12 @@ pub fn try_motor(motor: Motor, toy: Toy, toys: Quantity, demands: Demands = Dema
     == (result.outcome is :mounted(:wheelspin | :stuck | :stalled)
       and has_several_tries(toy, demands))
   claim if result.blamed is some(blamed) { is_worst_try(blamed, motor, toy, demands) }
-  claim result.orientation == best_orientation(motor.casing, toy)
+  claim if result.choice is some(way) and is_sound(motor.casing, way, toy) {
+    result.orientation == way and result.is_as_chosen()
+  } else {
+    result.orientation == best_orientation(motor.casing, toy) and not result.is_as_chosen()
+  }
+
   claim if result.outcome is :refused(fault) {
     fault_of(motor.casing, result.orientation, toy) == fault
   }
@@ -114,7 +131,12 @@ pub fn try_motor(motor: Motor, toy: Toy, toys: Quantity, demands: Demands = Dema
 
   claim result.quote == motor.prices.quote(toys) and result.per_toy == result.quote.per_toy(toys)
 
-  orientation = best_orientation(motor.casing, toy)
+  choice = choices.way_of(motor.name)
+  orientation = match choice {
+    some(way) if fault_of(motor.casing, way, toy) is none => way
+    else => best_orientation(motor.casing, toy)
+  }
+
   worst = demands.worst_try(motor, toy)
   outcome: Outcome = match fault_of(motor.casing, orientation, toy) {
     some(fault) => :refused(fault)
@@ -127,6 +149,7 @@ pub fn try_motor(motor: Motor, toy: Toy, toys: Quantity, demands: Demands = Dema
   Trial {
     motor,
     orientation,
+    choice,
     outcome,
     blamed: if has_trouble and demands.conditions(toy).size > 1 { worst } else { none },
     has_key_behind_wheel: outcome is :mounted(_)

@@ -1,8 +1,10 @@
 import ./catalog
 import ./demands { Allowance }
 import ./examples { Example }
+import ./geometry { orientations }
 import ./launch { launch_of }
 import ./run { slow_model }
+import ./samples { cart, plain_motor }
 import ./toy { Floor }
 
 // The verdict by the ticket's own words, without the list of conditions.
@@ -59,4 +61,27 @@ test "the least and greatest figures are those of the slow model's four runs" {
       expect seconds is some(long) and F64(shown.seconds).is_near(long, long / 500.0 + 0.05)
     }
   }
+}
+
+test "a choice is used just when it works, and changes nothing but the orientation" {
+  set_time_limit(120s)
+  toy = each(Example.all).toy()
+  for motor in catalog.motors {
+    plain = try_motor(motor, toy, 1000)
+    for way in orientations() {
+      trial = try_motor(motor, toy, 1000, choices: Choices {}.with_way(motor.name, way))
+      works = fault_of(motor.casing, way, toy) is none
+      expect trial.is_as_chosen() == works
+      expect trial
+        == Trial { ..plain, choice: way, orientation: if works { way } else { plain.orientation } }
+    }
+  }
+}
+
+test "a refused motor isn't mounted as chosen, though its nearest miss is the choice" {
+  as_drawn = Orientation { left: :left, top: :top }
+  choices = Choices {}.with_way("Plain", as_drawn)
+  expect try_motor(plain_motor, cart, 1000, choices: choices).is_as_chosen()
+  refused = try_motor(plain_motor, Toy { ..cart, key_sides: [] }, 1000, choices: choices)
+  expect refused.orientation == as_drawn and not refused.is_as_chosen()
 }
