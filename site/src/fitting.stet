@@ -1,15 +1,26 @@
-// The part of a motor's sheet that shows each way it was tried.
+// The part of a motor's sheet that shows each way it was tried, and lets the designer choose one.
 import icons { Icon }
 import ./blueprint { Blueprint }
 import ./geometry { Orientation, orientations }
 import ./motor { Casing }
 import ./mounting { fault_of, is_key_behind_wheel }
 import ./toy { Toy }
+import ./trial { Trial }
+import ./verdict { ChoiceMark }
 import ./words
 
-pub view Fitting(casing: Casing, best: Orientation, toy: Toy) {
+pub view Fitting(trial: Trial, toy: Toy, on.choose: Orientation?) {
   var picked: Orientation? = none
-  live shown = @picked else best
+  live shown = @picked else trial.orientation
+
+  // This disables its own button, so the focus moves on to the way that the page chose.
+  fn give_up_choice() {
+    on.choose(none)
+    @picked = none
+    Window.focus("shown-way")
+  }
+
+  casing = trial.motor.casing
 
   <section class="stack">
     <h3>"How it mounts"</h3>
@@ -20,15 +31,32 @@ pub view Fitting(casing: Casing, best: Orientation, toy: Toy) {
         fault = fault_of(casing, way, toy)
         if fault == :axle_not_across { continue }
         <button
+          id={if way == @shown { some("shown-way") } else { none }}
           class="plain way"
           class.works={fault is none}
           aria-pressed={way == @shown}
           on.click={@picked = way}
         >
           <Icon name={if fault is none { icons.check } else { icons.x }}/>
-          <span><b>{words.posture(way)}</b><small>{fault?.label else "Works"}</small></span>
+          <span>
+            <b>{words.posture(way)}</b>
+            <small>{fault?.label else "Works"}</small>
+            if way == trial.choice { <ChoiceMark trial={trial}/> }
+          </span>
         </button>
       }
+    </div>
+    <div class="row">
+      <button
+        class="primary"
+        disabled={fault_of(casing, @shown, toy) is not none}
+        on.click={on.choose(@shown)}
+      >
+        "Use this way"
+      </button>
+      <button disabled={trial.choice is none} on.click={give_up_choice()}>
+        "Let the page choose"
+      </button>
     </div>
     <small class="muted">
       "“Turned” swaps the motor's left and right. In its other 16 orientations, the axle doesn't point at the wheels."

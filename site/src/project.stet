@@ -2,8 +2,10 @@
 import json { Json }
 import storage
 import ./catalog
+import ./choices { Choices }
 import ./demands { Allowance, Demands }
 import ./examples { Design, Example }
+import ./geometry { Orientation }
 import ./lineup { Lineup }
 import ./pricing { Quantity }
 import ./toy { Floor, Toy }
@@ -16,6 +18,7 @@ data Saved {
   wishes: Wishes = Wishes {},
   lineup: Lineup = Example.duckling.lineup(),
   demands: Demands = Demands {},
+  choices: Choices = Choices {},
 }
 
 Saved is Json
@@ -32,7 +35,8 @@ pub live toys = @store.value.toys
 pub live wishes = @store.value.wishes
 pub live lineup = @store.value.lineup
 pub live demands = @store.value.demands
-pub live trials = catalog.motors.map(motor => try_motor(motor, @toy, @toys, @demands))
+live choices = @store.value.choices
+pub live trials = catalog.motors.map(motor => try_motor(motor, @toy, @toys, @demands, @choices))
 
 pub fn trial_of(name: Str) -> Trial? { @trials.first_where(trial => trial.motor.name == name) }
 
@@ -54,6 +58,11 @@ pub fn set_tick(floor: Floor, is_ticked: Bool) {
 
 pub fn set_allowance(percent: Allowance) {
   @store.change(saved => saved.demands.allowance = percent)
+}
+
+// With none, the page chooses.
+pub fn set_choice(name: Str, way: Orientation?) {
+  @store.change(saved => saved.choices = saved.choices.with_way(name, way))
 }
 
 pub fn set_band(measure: Measure, band: Band) {

@@ -1,6 +1,9 @@
 // The ticks and the allowance, from the form to the table and the save.
 import test_tabs { BrowserTab, css, open_tab, role }
-import ./reading { allow, allowance_field, cell_of, names, open_shelf, shelf_counts, tick }
+import ./reading {
+  allow, allowance_field, cell_of, chosen_rows, names, open_shelf, shelf_counts, tick,
+}
+import ./wishes { Shelf }
 
 with test_tabs
 
@@ -177,4 +180,22 @@ test "an older save keeps all that it had, with no ticks and 0%" {
   expect tab.texts(css("[aria-label=Examples] [aria-pressed=true]")) == ["Robot"]
   expect tab.value("Toys to make") == "700" and tab.value("Most price") == "300"
   expect tab.texts(css(".nameplate > :first-child")) == ["Gecko 11", "Magpie 14"]
+}
+
+test "a save from before there were choices keeps all that it had, and has none" {
+  tab = open_tab("/")
+  tab.store(
+    :local,
+    "project",
+    older_save.replace("]}}", `]},"demands":{"ticks":["tile"],"allowance":5}}`),
+  )
+  tab.reload()
+  expect settings(tab) == "tile | 5"
+  expect tab.texts(css("[aria-label=Examples] [aria-pressed=true]")) == ["Robot"]
+  expect tab.value("Toys to make") == "700" and tab.value("Most price") == "300"
+  expect tab.texts(css(".nameplate > :first-child")) == ["Gecko 11", "Magpie 14"]
+  for shelf in Shelf.all {
+    open_shelf(tab, shelf.name)
+    expect not names(tab).is_empty() and chosen_rows(tab).is_empty()
+  }
 }

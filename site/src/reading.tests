@@ -22,6 +22,24 @@ pub fn open_shelf(tab: BrowserTab, shelf: Str) { tab.click(css("[role=tab] .shel
 // The tray has every motor, whichever shelf it's on.
 pub fn open_sheet(tab: BrowserTab, name: Str) { tab.click(css(".tray [aria-label^='{name}:']")) }
 
+// Looks at one of the orientations on the open sheet.
+pub fn look_at(tab: BrowserTab, posture: Str) {
+  at = tab.texts(css(".way b")).find(posture) else panic("there's no such posture")
+  tab.click(css(".way:nth-child({at + 1})"))
+}
+
+pub fn choose(tab: BrowserTab, name: Str, posture: Str) {
+  open_sheet(tab, name)
+  look_at(tab, posture)
+  tab.click("Use this way")
+  tab.click("Close")
+}
+
+// The motors on the open tab whose rows are marked "Your choice".
+pub fn chosen_rows(tab: BrowserTab) -> List<Text> {
+  names(tab).filter(name => cell_of(tab, name, "name").contains("Your choice"))
+}
+
 // All that the table says about one motor.
 pub fn row_of(tab: BrowserTab, name: Str) -> Text {
   at = names(tab).find(name) else return "It isn't listed."

@@ -33,7 +33,7 @@ pub view Sheet() {
     </div>
     <p class="figures muted">{figures(trial.motor)}</p>
     <div class="parts">
-      <Fitting casing={trial.motor.casing} best={trial.orientation} toy={project.toy}/>
+      <Fitting trial={trial} toy={project.toy} on.choose={project.set_choice(name, value)}/>
       <div class="results">
         if trial.outcome is :mounted(_) {
           <Coping motor={trial.motor} toy={project.toy} demands={project.demands}/>

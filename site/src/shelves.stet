@@ -8,7 +8,7 @@ import ./pricing { Yuan }
 import ./project
 import ./sheet { SheetLink }
 import ./trial { Meters, Seconds, Trial }
-import ./verdict { KeyCaution, Verdict }
+import ./verdict { ChoiceMark, KeyCaution, Verdict }
 import ./wishes { Shelf }
 import ./words
 
@@ -114,6 +114,7 @@ view Cell(trial: Trial, field: Str) {
       "name" => {
         <SheetLink name={trial.motor.name}/>
         <small>{mounting_text(trial)}</small>
+        <ChoiceMark trial={trial}/>
         <KeyCaution trial={trial}/>
       }
       "verdict" => <Verdict trial={trial}/>

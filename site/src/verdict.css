@@ -1,6 +1,6 @@
 .badge:not(.success) { max-width: 100%; height: auto; padding-block: 0.2rem; line-height: 1.25; white-space: normal; }
 
-.caution {
+.caution, .chosen {
   display: flex;
   gap: 0.25rem;
   align-items: center;
@@ -8,11 +8,10 @@
   margin-block: 0.1rem;
   padding: 0.05rem 0.4rem;
   border-radius: 0.3rem;
-  background: var(--caution);
-  color: var(--caution-foreground);
   font-size: 0.72rem;
   font-weight: 600;
-  white-space: nowrap;
 }
 
-.caution :global(svg) { flex: none; width: 1.1em; height: 1.1em; }
+.caution { background: var(--caution); color: var(--caution-foreground); white-space: nowrap; }
+.chosen { background: light-dark(#bcdde3, #17454c); color: light-dark(#12464e, #c4e9ef); white-space: normal; }
+:is(.caution, .chosen) :global(svg) { flex: none; width: 1.1em; height: 1.1em; }

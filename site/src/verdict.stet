@@ -1,4 +1,4 @@
-// A badge that says how a motor did, and a caution about its key.
+// A badge that says how a motor did, and the marks for a chosen orientation and a covered key.
 import icons { Icon }
 import ./trial { Outcome, Trial }
 
@@ -15,6 +15,12 @@ pub view Badge(outcome: Outcome, label: Str) {
   >
     {label}
   </span>
+}
+
+pub view ChoiceMark(trial: Trial) {
+  if trial.is_as_chosen() {
+    <span class="chosen"><Icon name={icons.pin}/>"Your choice"</span>
+  }
 }
 
 pub view KeyCaution(trial: Trial) {
