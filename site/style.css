@@ -11,6 +11,8 @@
   --stop: light-dark(#c8402e, #f2806e);
   --caution: light-dark(#fdeab8, #4a3608);
   --caution-foreground: light-dark(#6b4500, #fbd77f);
+  --chosen: light-dark(#bcdde3, #17454c);
+  --chosen-foreground: light-dark(#12464e, #c4e9ef);
   --gutter: max(1rem, (100vw - 88rem) / 2);
 }
 

@@ -13,5 +13,5 @@
 }
 
 .caution { background: var(--caution); color: var(--caution-foreground); white-space: nowrap; }
-.chosen { background: light-dark(#bcdde3, #17454c); color: light-dark(#12464e, #c4e9ef); white-space: normal; }
+.chosen { background: var(--chosen); color: var(--chosen-foreground); white-space: normal; }
 :is(.caution, .chosen) :global(svg) { flex: none; width: 1.1em; height: 1.1em; }
