@@ -1,4 +1,5 @@
 // Toys to start from, each with finalists that suit it.
+import ./choices { Choices }
 import ./geometry { Block }
 import ./lineup { Lineup }
 import ./toy { Toy }
@@ -10,9 +11,9 @@ pub table Example | label: Str {
   truck           | "Truck"
 }
 
-pub data Design { toy: Toy, lineup: Lineup }
+pub data Design { toy: Toy, lineup: Lineup, choices: Choices }
 
-pub fn Example.design(self) -> Design { Design { toy: @toy(), lineup: @lineup() } }
+pub fn Example.design(self) -> Design { Design { toy: @toy(), lineup: @lineup(), choices: Choices {} } }
 
 pub fn Example.toy(self) -> Toy {
   match self {

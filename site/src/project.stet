@@ -47,6 +47,7 @@ pub fn swap_design(design: Design) -> Design {
   @store.change(saved => Design {
     toy: replace(edit saved.toy, design.toy),
     lineup: replace(edit saved.lineup, design.lineup),
+    choices: replace(edit saved.choices, design.choices),
   })
 }
 

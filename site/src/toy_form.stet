@@ -3,7 +3,7 @@ import icons { Icon }
 import widgets/toasts
 import ./demands { Allowance }
 import ./dial { Dial }
-import ./examples { Example }
+import ./examples { Design, Example }
 import ./geometry { Block, Mm }
 import ./pricing { Quantity }
 import ./project { set_toy }
@@ -109,12 +109,16 @@ action load(example: Example) {
   overlap if running
 
   var replaced = project.swap_design(example.design())
-  var notice = "The {example.name} replaced your toy and finalists."
+  var notice = "The {example.name} replaced your {parts_of(replaced)}."
   while Example.all.all(other => other.design() != replaced) {
     if not await toasts.show_with_button(notice, "Undo", duration: 0s) { return }
     replaced = project.swap_design(replaced)
-    notice = "Going back replaced your other toy and finalists."
+    notice = "Going back replaced your other {parts_of(replaced)}."
   }
+}
+
+fn parts_of(design: Design) -> Text {
+  if design.choices.ways.is_empty() { "toy and finalists" } else { "toy, finalists and choices" }
 }
 
 view Examples(toy: Toy) {

@@ -1,6 +1,6 @@
 import random
 import test_tabs { BrowserTab, css, open_blank_tab, open_tab, wait }
-import ./reading { enter, shelf_counts }
+import ./reading { choose, chosen_rows, enter, shelf_counts }
 
 with test_tabs
 
@@ -86,7 +86,7 @@ test "an Undo that replaces another tab's later work can be undone too" {
   expect figures(other) == "48.0 26.0 77.0 95.0 44.0 2000"
 }
 
-type Work = size | side | floor | finalist
+type Work = size | side | floor | finalist | choice
 
 fn do_work(tab: BrowserTab, work: Work) {
   match work {
@@ -94,13 +94,14 @@ fn do_work(tab: BrowserTab, work: Work) {
     :side => tab.click("front")
     :floor => tab.click("Carpet")
     :finalist => tab.click("Withdraw Ox 7")
+    :choice => choose(tab, "Hare 13", "Nose up")
   }
 }
 
 fn design(tab: BrowserTab) -> Text {
   floor = Floor.all.first_where(choice => tab.is_checked(choice.label)) else panic("none is chosen")
   finalists = tab.texts(css(".nameplate > :first-child")).join(", ")
-  "{figures(tab)} | {ticked(tab)} | {floor.label} | {finalists}"
+  "{figures(tab)} | {ticked(tab)} | {floor.label} | {finalists} | {chosen_rows(tab).join(", ")}"
 }
 
 test "whatever replaces her work, and wherever it was done, the newest Undo brings it back" {
