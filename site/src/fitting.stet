@@ -46,6 +46,11 @@ pub view Fitting(trial: Trial, toy: Toy, on.choose: Orientation?) {
         </button>
       }
     </div>
+    if trial.choice is some(way) and not trial.is_as_chosen() {
+      <p class="kept">
+        "You chose “{words.posture(way)}”, which doesn't work in your toy now. It will be used again when it does."
+      </p>
+    }
     <div class="row">
       <button
         class="primary"

@@ -1,5 +1,6 @@
 // Choosing an orientation, from the sheet to the row, the track and the save.
-import test_tabs { BrowserTab, css, open_tab, wait }
+import random
+import test_tabs { BrowserTab, css, open_tab }
 import ./reading {
   cell_of, choose, chosen_rows, enter, look_at, names, open_sheet, open_shelf, row_of, shelf_counts,
   tick,
@@ -176,4 +177,116 @@ test "a choice that was given up leaves nothing to undo, or to mention" {
   enter(tab, "Length", "20")
   tab.click("Robot")
   expect tab.is_visible("Undo") and tab.is_visible("The robot replaced your toy and finalists.")
+}
+
+// Nose up, Cricket 10 is 18 mm tall and reaches 5 mm below its axle. Upright, those are 12 and 3.5.
+test "a choice that stops working is set aside, and comes back when it works again" {
+  set_time_limit(120s)
+  (field, too_little, enough) = each(("Height", "17.9", "18"), ("Wheel diameter, mm", "10", "10.1"))
+  tab = open_tab("/")
+  tab.click("Race Cricket 10")
+  choose(tab, "Cricket 10", "Nose up")
+  enter(tab, field, too_little)
+  tab.reload()
+  expect mounting(tab, "Cricket 10") == "{upright} | Choice set aside" and key_side(tab) == "top"
+  open_sheet(tab, "Cricket 10")
+  expect shown_way(tab) == "Upright" and marked_ways(tab) == "Nose up | Choice set aside"
+  expect tab.texts(css(".kept")) == [
+    "You chose “Nose up”, which doesn't work in your toy now. It will be used again when it does.",
+  ]
+  tab.click("Close")
+  enter(tab, field, enough)
+  expect mounting(tab, "Cricket 10") == nose_up and key_side(tab) == "rear"
+  open_sheet(tab, "Cricket 10")
+  expect shown_way(tab) == "Nose up" and tab.count(css(".kept")) == 0
+}
+
+test "a choice outlasts a forbidden side, and a size that's typed a digit at a time" {
+  tab = open_tab("/")
+  choose(tab, "Cricket 10", "Nose up")
+  tab.click("rear")
+  expect mounting(tab, "Cricket 10") == "{upright} | Choice set aside"
+  tab.click("rear")
+  tab.type("Height", "2")
+  expect shelf_counts(tab) == "0 0 0 60"
+  tab.press("6")
+  expect mounting(tab, "Cricket 10") == nose_up
+}
+
+test "a motor that won't mount says that its choice is set aside, and can give it up" {
+  tab = open_tab("/")
+  choose(tab, "Cricket 10", "Upright")
+  enter(tab, "Width", "9")
+  open_shelf(tab, "refused")
+  expect row_of(tab, "Cricket 10").starts_with("18 × 9.5 × 12 mm | Choice set aside | Too big |")
+  open_sheet(tab, "Cricket 10")
+  expect shown_way(tab) == "Upright" and marked_ways(tab) == "Upright | Choice set aside"
+  tab.click("Let the page choose")
+  tab.click("Close")
+  expect mounting(tab, "Cricket 10") == "18 × 9.5 × 12 mm"
+}
+
+// With wheels this large, Cricket 10 works in just the postures whose key is on an allowed side.
+test "the row, the track and a new sheet agree, through any run of choices and forbidden sides" {
+  set_time_limit(120s)
+  ways: List<(Text, Text, Text)> = [
+    ("Upright", "top", "on top"),
+    ("Nose down", "front", "in front"),
+    ("Nose up", "rear", "at the rear"),
+  ]
+  var rng = random.new(17), choice: Text? = none
+  tab = open_tab("/")
+  tab.click("Race Cricket 10")
+  for _ in 0..40 {
+    (posture, side, _) = ways[rng.below(3)]
+    if tab.is_checked(side) and rng.below(3) > 0 {
+      choose(tab, "Cricket 10", posture)
+      choice = posture
+    } else {
+      tab.click(side)
+    }
+
+    working = ways.filter(way => tab.is_checked(way.1))
+    if working.is_empty() {
+      expect tab.count(css(".lane-4 .key")) == 0
+      continue
+    }
+
+    (used, key, place) = working.first_where(way => way.0 == choice) else working[0]
+    mark = if choice is none {
+      ""
+    } else if choice == used {
+      " | Your choice"
+    } else {
+      " | Choice set aside"
+    }
+
+    expect mounting(tab, "Cricket 10") == "{used} · key {place}{mark}" and key_side(tab) == key
+    open_sheet(tab, "Cricket 10")
+    expect shown_way(tab) == used
+    tab.click("Close")
+  }
+}
+
+test "the buttons and both marks fit a phone, and cut off no column" {
+  set_time_limit(120s)
+  tab = open_tab("/")
+  tab.resize(320, 740)
+  choose(tab, "Firefly 6", "Nose up")
+  choose(tab, "Cricket 10", "Nose up")
+  tab.click("rear")
+  expect tab.texts(css(".chosen")) == ["Your choice", "Choice set aside"]
+  for width in [1140, 800, 320] {
+    tab.resize(width, 740)
+    for part in ["html", ".motors"] { expect not tab.overflows_horizontally(css(part)) }
+  }
+
+  for name in ["Firefly 6", "Cricket 10"] {
+    open_sheet(tab, name)
+    for part in ["dialog", ".ways", ".way:has(.chosen)"] {
+      expect not tab.overflows_horizontally(css(part))
+    }
+
+    tab.click("Close")
+  }
 }

@@ -14,4 +14,5 @@
 
 .caution { background: var(--caution); color: var(--caution-foreground); white-space: nowrap; }
 .chosen { background: var(--chosen); color: var(--chosen-foreground); white-space: normal; }
+.set-aside { border: 1px dashed; background: none; }
 :is(.caution, .chosen) :global(svg) { flex: none; width: 1.1em; height: 1.1em; }

@@ -20,6 +20,8 @@ pub view Badge(outcome: Outcome, label: Str) {
 pub view ChoiceMark(trial: Trial) {
   if trial.is_as_chosen() {
     <span class="chosen"><Icon name={icons.pin}/>"Your choice"</span>
+  } else if trial.choice is not none {
+    <span class="chosen set-aside"><Icon name={icons.pin_off}/>"Choice set aside"</span>
   }
 }
 
