@@ -13,7 +13,7 @@ pub fn Choices.with_way(self, name: Str, way: Orientation?) -> Choices {
     if other != name { result.way_of(other) == @way_of(other) }
   }
 
-  var ways = @ways
+  var ways = copy @ways
   match way {
     some(chosen) => ways[name] = chosen
     none => ways.swap_remove(name)

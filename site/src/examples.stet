@@ -13,7 +13,9 @@ pub table Example | label: Str {
 
 pub data Design { toy: Toy, lineup: Lineup, choices: Choices }
 
-pub fn Example.design(self) -> Design { Design { toy: @toy(), lineup: @lineup(), choices: Choices {} } }
+pub fn Example.design(self) -> Design {
+  Design { toy: @toy(), lineup: @lineup(), choices: Choices {} }
+}
 
 pub fn Example.toy(self) -> Toy {
   match self {

@@ -217,9 +217,10 @@ pub proof fn a_stall_means_too_little_spare_torque(
   toy: Toy,
   toys: Quantity,
   demands: Demands,
+  choices: Choices,
 ) {
   spec spare = demands.spare_torque(motor, toy)
-  claim if try_motor(motor, toy, toys, demands) returns trial
+  claim if try_motor(motor, toy, toys, demands, choices) returns trial
       and trial.outcome is :mounted(launch) {
     (launch == :stalled) == (spare is none or demands.allowance > (spare else 0))
   }
@@ -246,9 +247,10 @@ pub proof fn the_demands_change_no_mounting_or_price(
   toy: Toy,
   toys: Quantity,
   demands: Demands,
+  choices: Choices,
 ) {
-  claim if try_motor(motor, toy, toys, Demands {}) returns plain
-      and try_motor(motor, toy, toys, demands) returns trial {
+  claim if try_motor(motor, toy, toys, Demands {}, choices) returns plain
+      and try_motor(motor, toy, toys, demands, choices) returns trial {
     trial.orientation == plain.orientation
       and trial.has_key_behind_wheel == plain.has_key_behind_wheel
       and trial.quote == plain.quote
@@ -263,13 +265,46 @@ pub proof fn with_no_demands_there_is_just_the_toys_own_run(
   motor: Motor,
   toy: Toy,
   toys: Quantity,
+  choices: Choices,
 ) {
-  claim if try_motor(motor, toy, toys, Demands {}) returns trial {
+  claim if try_motor(motor, toy, toys, Demands {}, choices) returns trial {
     trial.blamed is none
       and trial.least == trial.greatest
       and if trial.outcome is :mounted(launch) { launch == launch_of(motor, toy) }
       and if trial.outcome.moves() {
         trial.least == finish_of(motor, toy, Condition { floor: toy.floor, loss: 0 })
       }
+  }
+}
+
+pub proof fn a_choice_changes_nothing_about_another_motor(
+  motor: Motor,
+  toy: Toy,
+  toys: Quantity,
+  demands: Demands,
+  choices: Choices,
+  name: Text,
+  way: Orientation?,
+) {
+  require name != motor.name
+
+  claim if try_motor(motor, toy, toys, demands, choices) returns before
+      and try_motor(motor, toy, toys, demands, choices.with_way(name, way)) returns after {
+    after == before
+  }
+}
+
+// Whatever was saved, "Your choice" is never said of a way that she didn't choose or can't build.
+pub proof fn the_mark_never_misleads(
+  motor: Motor,
+  toy: Toy,
+  toys: Quantity,
+  demands: Demands,
+  choices: Choices,
+) {
+  claim if try_motor(motor, toy, toys, demands, choices) returns trial and trial.is_as_chosen() {
+    choices.ways.get(motor.name) == trial.orientation
+      and is_sound(motor.casing, trial.orientation, toy)
+      and toy.key_sides.any(side => side == trial.key_side())
   }
 }

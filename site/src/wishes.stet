@@ -1,4 +1,5 @@
 // The designer's filters, and the shelf that they put each motor on.
+import ./choices { Choices }
 import ./demands { Allowance, Condition, Demands, is_tried, launch_in }
 import ./launch { a_weaker_spring_never_gets_a_toy_moving, axle_torque, starting_torque }
 import ./motor { Motor }
@@ -83,9 +84,10 @@ pub proof fn a_match_is_safe_to_order(
   toy: Toy,
   toys: Quantity,
   demands: Demands,
+  choices: Choices,
   wishes: Wishes,
 ) {
-  spec trial = try_motor(motor, toy, toys, demands)
+  spec trial = try_motor(motor, toy, toys, demands, choices)
 
   require wishes.shelf_of(trial) == :offered
 
@@ -104,9 +106,10 @@ pub proof fn a_match_works_in_every_try(
   toy: Toy,
   toys: Quantity,
   demands: Demands,
+  choices: Choices,
   wishes: Wishes,
 ) {
-  claim if try_motor(motor, toy, toys, demands) returns trial {
+  claim if try_motor(motor, toy, toys, demands, choices) returns trial {
     (wishes.shelf_of(trial) == :offered)
       == (trial.outcome is :mounted(_)
         and is_within(motor.works.key_torque, wishes.effort)
@@ -124,12 +127,13 @@ pub proof fn ticking_a_floor_never_adds_a_match(
   toy: Toy,
   toys: Quantity,
   demands: Demands,
+  choices: Choices,
   wishes: Wishes,
   floor: Floor,
 ) {
   spec ticked = demands.with_tick(floor, true)
-  claim if try_motor(motor, toy, toys, demands) returns before
-      and try_motor(motor, toy, toys, ticked) returns after {
+  claim if try_motor(motor, toy, toys, demands, choices) returns before
+      and try_motor(motor, toy, toys, ticked, choices) returns after {
     if wishes.shelf_of(after) == :offered { wishes.shelf_of(before) == :offered }
   }
 
@@ -138,8 +142,8 @@ pub proof fn ticking_a_floor_never_adds_a_match(
   }
 
   // A match passes every try, and the tries before the tick are among those after it.
-  a_match_works_in_every_try(motor, toy, toys, ticked, wishes)
-  a_match_works_in_every_try(motor, toy, toys, demands, wishes)
+  a_match_works_in_every_try(motor, toy, toys, ticked, choices, wishes)
+  a_match_works_in_every_try(motor, toy, toys, demands, choices, wishes)
 }
 
 pub proof fn a_larger_allowance_never_gets_a_motor_moving(
@@ -147,6 +151,7 @@ pub proof fn a_larger_allowance_never_gets_a_motor_moving(
   toy: Toy,
   toys: Quantity,
   demands: Demands,
+  choices: Choices,
   wishes: Wishes,
   allowance: Allowance,
 ) {
@@ -154,8 +159,8 @@ pub proof fn a_larger_allowance_never_gets_a_motor_moving(
 
   require allowance >= demands.allowance
 
-  claim if try_motor(motor, toy, toys, demands) returns before
-      and try_motor(motor, toy, toys, raised) returns after {
+  claim if try_motor(motor, toy, toys, demands, choices) returns before
+      and try_motor(motor, toy, toys, raised, choices) returns after {
     if wishes.shelf_of(before) == :still { wishes.shelf_of(after) == :still }
   }
 
@@ -166,4 +171,19 @@ pub proof fn a_larger_allowance_never_gets_a_motor_moving(
   a_weaker_spring_never_gets_a_toy_moving(motor, toy.on(worst.floor), worst.loss, allowance)
   prove is_tried(weakest, toy, raised)
   prove if launch_in(weakest, motor, toy).moves { launch_in(worst, motor, toy).moves }
+}
+
+pub proof fn a_choice_changes_only_the_orientation(
+  motor: Motor,
+  toy: Toy,
+  toys: Quantity,
+  demands: Demands,
+  choices: Choices,
+  wishes: Wishes,
+) {
+  claim if try_motor(motor, toy, toys, demands, Choices {}) returns plain
+      and try_motor(motor, toy, toys, demands, choices) returns trial {
+    trial == Trial { ..plain, orientation: trial.orientation, choice: trial.choice }
+      and wishes.shelf_of(trial) == wishes.shelf_of(plain)
+  }
 }
