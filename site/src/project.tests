@@ -1,4 +1,4 @@
-// The ticks and the allowance, from the form to the table and the save.
+// The ticks and the allowance, from the form to the table, and what's read from a save.
 import test_tabs { BrowserTab, css, open_tab, role }
 import ./reading {
   allow, allowance_field, cell_of, chosen_rows, names, open_shelf, shelf_counts, tick,
@@ -198,4 +198,23 @@ test "a save from before there were choices keeps all that it had, and has none"
     open_shelf(tab, shelf.name)
     expect not names(tab).is_empty() and chosen_rows(tab).is_empty()
   }
+}
+
+// Only a hand could have written most of these, since the page lets her choose just a way that
+// works.
+test "a save with a choice for every motor offers none in a way that doesn't work" {
+  (left, top) = each(("left", "rear"), ("front", "top"))
+  ways = (catalog.motors.map(motor => motor.name) + ["Dodo 1"]).map(
+    name => `"` + name + `":{"left":"` + left + `","top":"` + top + `"}`
+  )
+  tab = open_tab("/")
+  tab.store(
+    :local,
+    "project",
+    older_save.replace("]}}", `]},"choices":{"ways":{` + ways.join(",") + "}}}"),
+  )
+  tab.reload()
+  expect shelf_counts(tab) == "10 11 6 33" and tab.count(css("tbody .chosen")) == 10
+  expect chosen_rows(tab).has("Gecko 11") == (left == "left")
+  if left == "front" { expect chosen_rows(tab).is_empty() }
 }
