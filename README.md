@@ -60,9 +60,9 @@ Your toy, ticks, allowance, filters, finalists and chosen orientations are saved
 
 ## The rules, and what's proved
 
-These are proved for any motor, toy, ticks and allowance, whenever the calculation returns. Each proof
-stops at the value that's handed to the page, so that the page shows it is only tested. The files are
-in site/src.
+These are proved for any motor, toy, ticks, allowance and choices, whenever the calculation returns.
+Each proof stops at the value that's handed to the page, so that the page shows it is only tested. The
+files are in site/src.
 
 - **A motor is offered only in an orientation that fits the cavity, puts the key on an allowed side,
   drives forward and clears the floor.** It's said not to mount only if none of its 24 orientations
@@ -71,6 +71,12 @@ in site/src.
   that would fit with the fewest millimeters added to the cavity, though it may still break a later
   rule. If the motor scrapes, it's the one that needs the smallest wheels. The claims describe this
   with vectors, apart from the code's own tables. (geometry.stet, mounting.stet, trial.stet)
+- **A motor is mounted as you chose, and counts as "Your choice", exactly when that orientation works
+  in the toy.** Otherwise it has the orientation that it would have with no choice. The row, the track
+  and the sheet are handed that one orientation, and that they agree on it is only tested. (trial.stet)
+- **A choice changes no verdict, tab, distance, time, price or key's mark.** Making one or giving it up
+  replaces that motor's choice, and changes nothing about a motor with another name. That the sixty
+  names differ is only tested. (choices.stet, trial.stet, wishes.stet)
 - **The words for a posture and a key, such as "Upside down" and "in front", say where the motor and
   its key really point.** No two orientations with the axle across the toy share their words, and no
   two sides do. (words.stet)
@@ -130,9 +136,12 @@ in site/src.
 - **That Undo brings back whatever an example or another Undo replaced.**
 - **That the ticks and the allowance are saved,** that an older save opens without them, and that
   examples, Undo and "Clear filters" leave them alone.
+- **That choices are saved,** that an older save opens without them, that they outlast changes to the
+  toy, the filters and the track, and that an example clears them.
 - **All that the page shows and does:** the form, the table, the sliders, the drawings, the marks
-  for a key behind a wheel, the sheet's floors, the chart, the race, its keys and saving. Page tests
-  read words, figures and shapes back, and compare them with answers that were worked out separately.
+  for a choice and for a key behind a wheel, the sheet's buttons and floors, the chart, the race, its
+  keys and saving. Page tests read words, figures and shapes back, and compare them with answers that
+  were worked out separately.
   For two toys with a single try, they compare every motor's verdict and figures in the table with
   what was calculated. They also try wrong entries, two tabs at once, narrow screens and random use.
 
@@ -155,6 +164,8 @@ in site/src.
   mark changes no verdict, tab, orientation, run or price. A motor that won't mount has none.
 - The toy's weight leaves out the motor, which is added. A run is the same in every orientation that
   works.
+- You can choose the orientation that the page would have, and it then stays put as the toy changes.
+- "Let the page choose" turns the sheet to the page's orientation. Neither button restarts the race.
 - A motor with just enough torque is a "Clean start".
 - A floor that's both chosen and ticked is tried once, and at 0% there's no weak spring to try.
 - The sheet's chart shows the chosen floor and a full spring, whichever springs are racing.
