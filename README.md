@@ -60,63 +60,84 @@ Your toy, ticks, allowance, filters, finalists and chosen orientations are saved
 
 ## The rules, and what's proved
 
-These are proved for any motor, toy, ticks, allowance and choices, whenever the calculation returns.
-Each proof stops at the value that's handed to the page, so that the page shows it is only tested. The
-files are in site/src.
+The rules below are proved for any motor, toy, ticks, allowance and choices. The claims are in the
+files that are named, in site/src. A *try* is one floor that counts, with a full spring or a weak one.
 
-- **A motor is offered only in an orientation that fits the cavity, puts the key on an allowed side,
-  drives forward and clears the floor.** It's said not to mount only if none of its 24 orientations
-  does all that. The reason that's given is the first rule broken by the orientation that comes
-  nearest, so "Too big" means that none which drives forward fits. That orientation is then the one
-  that would fit with the fewest millimeters added to the cavity, though it may still break a later
-  rule. If the motor scrapes, it's the one that needs the smallest wheels. The claims describe this
-  with vectors, apart from the code's own tables. (geometry.stet, mounting.stet, trial.stet)
-- **A motor is mounted as you chose, and counts as "Your choice", exactly when that orientation works
-  in the toy.** Otherwise it has the orientation that it would have with no choice. The row, the track
-  and the sheet are handed that one orientation, and that they agree on it is only tested. (trial.stet)
-- **A choice changes no verdict, tab, distance, time, price or key's mark.** Making one or giving it up
-  replaces that motor's choice, and changes nothing about a motor with another name. That the sixty
-  names differ is only tested. (choices.stet, trial.stet, wishes.stet)
-- **The words for a posture and a key, such as "Upside down" and "in front", say where the motor and
-  its key really point.** No two orientations with the axle across the toy share their words, and no
-  two sides do. (words.stet)
-- **A motor is marked "Key behind wheel" exactly when it mounts, and in the offered orientation its key
-  points left or right with its center strictly inside the wheel's circle.** The sheet asks the same
-  proved function. That the row, the lane and the sheet show the answer is only tested.
-  (mounting.stet, trial.stet)
-- **Each side but the bottom can be allowed for the key,** and allowing or forbidding one changes
-  nothing else. (toy.stet)
-- **A motor that mounts is marked as stalled exactly when, in some try, its torque is less than the
-  toy needs to start.** That's just when a full spring stalls on a floor that counts, or the allowance
-  exceeds its spare torque. Its distance and time are then zero, and it's always under "Won't move".
-  More weight, a softer floor or a weaker spring never cures a stall, and a spring too weak even for
-  perfect gears always stalls. The four torques follow their formulas, with supplies rounded down and
-  needs rounded up. The claims read the floors' figures from the code's table, so those are only
-  tested. (launch.stet, demands.stet, run.stet, trial.stet, wishes.stet)
-- **The verdict is the worst of a motor's tries, and names the floor and spring that the rule above
-  gives.** Putting that into words is only tested. The spare torque is the greatest loss that stalls
-  on no floor that counts. (demands.stet, trial.stet)
-- **Ticking a floor never adds a match, and raising the allowance never takes a motor off "Won't
-  move".** Ticking or unticking one changes no other tick, nor the allowance. (wishes.stet,
+The proofs share three gaps:
+
+- **They cover the calculations, and not the page.** It's only tested that your entries, presses and
+  saves reach them, and that the table, the track and the sheet show their answers.
+- **They take each try's distance and time as given,** and the motors' and the floors' figures too.
+  Those are only tested.
+- **They don't say that a calculation finishes.** They hold whenever it gives an answer.
+
+### Mounting
+
+- **A motor is offered only in an orientation that works:** one that drives forward, fits the cavity,
+  puts the key on an allowed side and clears the floor. It's under "Won't mount" only if none of its
+  24 orientations works. (geometry.stet, mounting.stet, trial.stet)
+- **A motor that won't mount is given the first of those four rules that no orientation gets past,**
+  taking them in that order. So "Too big" means that no orientation which drives forward fits. Curing
+  that may leave a later rule broken. (mounting.stet, trial.stet)
+- **Its sheet opens on the nearest miss.** If it's too big, that's the orientation which drives forward
+  and needs the fewest millimeters added to the cavity. If it scrapes the floor, it's the one that
+  would work with the smallest wheels. (mounting.stet, trial.stet)
+- **Words such as "Upside down" and "in front" say where the motor and its key really point.** No two
+  orientations with the axle across the toy share their words, and no two sides do. (words.stet)
+- **A motor is marked "Key behind wheel" exactly when it's mounted with its key on the left or the
+  right, and the key's center is strictly inside the wheel's circle.** (mounting.stet, trial.stet)
+- **Any side but the bottom can be allowed for the key.** Allowing or forbidding one changes nothing
+  else about the toy. (toy.stet)
+
+### Your choices
+
+- **A motor is mounted as you chose, and marked "Your choice", exactly when that orientation works.**
+  Otherwise it's mounted, or refused, as if you hadn't chosen. (trial.stet)
+- **A choice changes no verdict, tab, distance, time, price or "Key behind wheel" mark.** (wishes.stet)
+- **Making a choice or giving it up changes nothing about a motor with another name.** That the sixty
+  names differ is only tested. (choices.stet, trial.stet)
+
+### Starting
+
+- **A motor that mounts is marked as stalled exactly when, in some try, it has less torque than the toy
+  needs to start.** It's then under "Won't move", and its row has no distance or time. The torques
+  follow the formulas in launch.stet, with what the motor and the tires can give rounded down, and
+  what the toy needs rounded up. (launch.stet, trial.stet, wishes.stet)
+- **More weight, a softer floor or a weaker spring never cures a stall.** A spring that's too weak even
+  with perfect gears always stalls. (launch.stet)
+- **The verdict is the worst of a motor's tries,** and names a floor and a spring as "Several floors,
+  and a weak spring" says above. (demands.stet, trial.stet)
+- **Spare torque is the greatest whole percent that the spring can lose and stall on no floor that
+  counts.** A motor that mounts is stalled exactly when a full spring stalls, or the allowance exceeds
+  its spare torque. (demands.stet, trial.stet)
+
+### Filters and prices
+
+- **The matches are exactly the motors that move, and are within all four filters, in every try.** A
+  moving motor's least and greatest figures are those of its tries. A spring between the full one
+  and the weak one may still break a filter. (wishes.stet, trial.stet)
+- **Ticking a floor never adds a match,** and changes no other tick, nor the allowance. (wishes.stet,
   demands.stet)
-- **Neither setting changes an orientation, a key's mark, a price or a refusal to mount.** With no
-  ticks and 0%, a motor has the verdict and the figures of one run, on the chosen floor with a full
-  spring, and names no floor. (trial.stet)
-- **A quote is exact to the fen, for whatever price list the motor has.** It's for the number of toys
-  or the minimum order, whichever is more, at the price of the largest break that it reaches. When a
-  larger order is suggested, no order that covers your toys costs less. (pricing.stet)
-- **The matches are exactly the motors that move and are within all four filters, on every floor that
-  counts and with both springs.** A moving motor's least and greatest figures are those of its tries.
-  A minimum order can't take a match's bill past your top price times your number of toys. Working
-  out each try's distance and time is only tested, and so is turning a slider into a limit.
-  (wishes.stet, trial.stet)
-- **A motor gets a lane whenever one is free, and never a second.** Entering or withdrawing it leaves
-  the other finalists in their lanes. Reading a save frees just the lanes whose motor isn't in the
-  catalog, or is in an earlier lane too. What Race and Replace ask for is only tested. (lineup.stet)
-- **From any weight or wheel, one step of its slider moves the figure that way, by at most 10% or 2 g
-  or mm,** whichever is larger, and stays put only at the field's limit. The sliders end at those
-  limits. Up to 300 g and 80 mm they go by ones, which takes at least half of each. That an arrow key
-  makes one step, from the figure that's shown, is only tested. (dial.stet)
+- **Raising the allowance never takes a motor off "Won't move".** It can turn one that's filtered out
+  into a match, since the old weak spring is no longer tried. (wishes.stet)
+- **The ticks and the allowance change no orientation, "Key behind wheel" mark, price or refusal to
+  mount.** With no ticks and 0%, a motor has just one try, on the chosen floor with a full spring, and
+  its verdict names no floor. (trial.stet)
+- **A quote is exact to the fen.** It's for the number of toys or the minimum order, whichever is more,
+  at the price of the largest break that it reaches. When a larger order is suggested, no order that
+  covers your toys costs less. (pricing.stet)
+- **A match's whole bill is at most your top price times your number of toys,** even with a minimum
+  order. (wishes.stet)
+
+### The lanes and the sliders
+
+- **A motor that's entered gets a lane whenever one is free, and never a second.** Entering or
+  withdrawing it leaves the other finalists in their lanes. When a save is read, each of its
+  finalists that's in the catalog keeps one lane, and the other lanes are free. (lineup.stet)
+- **One step of the weight's or the wheel's slider moves its figure in that step's direction, by at
+  most 10% or 2 g or mm,** whichever is larger. The figure stays put only at its field's limit, which
+  is where the slider ends. Up to 300 g and 80 mm the steps are 1, and those take at least half of
+  each slider. (dial.stet)
 
 ## What's only tested
 
@@ -132,7 +153,12 @@ files are in site/src.
 - **That a run goes only forward and comes to rest,** and slips just when it's marked as wheelspin.
 - **That a typed size or weight is used exactly,** with up to 500 zeros after its tenths, and that a
   comma is taken only for thousands.
-- **That each filter can set a limit just above any motor's figure,** in random and extreme toys.
+- **That a filter's slider sets the limit that it shows,** and can set one just above any motor's
+  figure, in random and extreme toys.
+- **That a motor's row, its key on the track and its newly opened sheet agree** on how it's mounted,
+  and on whether the key is behind a wheel.
+- **That Race and Replace enter and withdraw the right motors,** and that an arrow key moves a slider
+  one step from the figure that's shown.
 - **That Undo brings back whatever an example or another Undo replaced.**
 - **That the ticks and the allowance are saved,** that an older save opens without them, and that
   examples, Undo and "Clear filters" leave them alone.
