@@ -159,6 +159,9 @@ The proofs share three gaps:
   and on whether the key is behind a wheel.
 - **That Race and Replace enter and withdraw the right motors,** and that an arrow key moves a slider
   one step from the figure that's shown.
+- **That scrolling never changes the toy, the filters or the race's time,** with six kinds of swipe
+  from each of the eleven sliders, and that a tap or a sideways drag does what the mouse does. The
+  fingers are Chromium's emulation, and no real phone was tried.
 - **That Undo brings back whatever an example or another Undo replaced.**
 - **That the ticks and the allowance are saved,** that an older save opens without them, and that
   examples, Undo and "Clear filters" leave them alone.
@@ -210,6 +213,8 @@ The proofs share three gaps:
   cheaper order.
 - The weight's slider goes by 10 g above 300 g, and the wheel's by 2 mm above 80 mm. A typed figure
   stays exactly as it is until its slider is moved.
+- A finger sets a slider once it has set off sideways, or as it lifts from a tap. One that scrolls,
+  zooms or stops a coasting page changes nothing, even for a moment.
 - The filters' sliders go evenly up to 20 m, 80 s and ¥8, and by ever larger round numbers after that.
 - On a full track, a new finalist may replace the one in the last lane. If that one has been replaced
   by the time you answer, you're asked again, and if the new one no longer mounts, you're told.

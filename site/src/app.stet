@@ -1,4 +1,5 @@
 // A catalog of spring motors, sorted by what each one would do inside the designer's own toy.
+import browser
 import widgets/toasts
 import widgets/tooltips
 import ./filters { Filters }
@@ -6,6 +7,7 @@ import ./method { Method }
 import ./project
 import ./sheet { Sheet }
 import ./shelves { Shelves }
+import ./touch { steady_sliders }
 import ./toy_form { ToyForm }
 import ./track { Track }
 import ./tray { Tray }
@@ -18,7 +20,7 @@ view Page() {
     </hgroup>
     <Tray/>
   </header>
-  <main class="bench">
+  <main class="bench" on.mount={steady_sliders(element)}>
     <div class="panel sidebar"><ToyForm toy={project.toy} toys={project.toys}/></div>
     <section class="panel" aria-label="Track"><Track/></section>
     <section class="panel" aria-label="Catalog">
