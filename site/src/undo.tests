@@ -1,4 +1,5 @@
 // Undo, across reloads and tabs.
+import random
 import test_tabs { BrowserTab, css, open_tab }
 import ./reading { cell_of, choose, enter, shelf_counts, tick }
 
@@ -37,4 +38,76 @@ test "an Undo that was dismissed doesn't come back" {
   tab.click("Dismiss")
   tab.reload()
   expect tab.value("Length") == "48.0" and undos_on_offer(tab) == 0
+}
+
+// All that the page shows but its toasts, which come last.
+fn shown(tab: BrowserTab) -> Text { tab.screen().cut_text("How these estimates are made").0 }
+
+fn press_on_toast(tab: BrowserTab, at: Int, button: Str) {
+  toast = ".toast:nth-child({at + 1})"
+  tab.click(
+    if button == "Undo" {
+      css("{toast} button", text: "Undo")
+    } else {
+      css("{toast} [aria-label={button}]")
+    }
+  )
+}
+
+type Step = measure | choose | example | undo | dismiss | reload | reopen | other_tab
+
+// `owed` is what the page showed just before each Undo was offered, and `is_hers` says whether
+// she has worked on the design that's showing.
+test "in any session, each design of hers that's replaced is on offer until she uses or dismisses it" {
+  set_time_limit(240s)
+  var draws = random.new(each(0..4))
+  var tab = open_tab("/"), other = open_tab("/")
+  var owed = List<Text>(), is_hers = false
+  var steps = List.filled_by(4, _ => Step.all.list() + [:measure, :example]).flat_map(all => all)
+  draws.shuffle(edit steps)
+  for turn, step in steps {
+    before = shown(tab)
+    match step {
+      :measure => {
+        enter(tab, "Length", "{50 + turn}.5")
+        is_hers = true
+      }
+      :choose => {
+        reading.open_sheet(tab, "Cricket 10")
+        if tab.is_enabled("Use this way") {
+          tab.click("Use this way")
+          is_hers = true
+        }
+
+        tab.click("Close")
+      }
+      :example => {
+        tab.click(["Beetle", "Duckling", "Robot", "Truck"][draws.below(4)])
+        if is_hers { owed.push(before) }
+        is_hers = false
+      }
+      :undo | :dismiss if owed.is_empty() => continue
+      :undo => {
+        at = draws.below(owed.size)
+        press_on_toast(tab, at, "Undo")
+        expect shown(tab) == owed.remove(at)
+        if is_hers { owed.push(before) }
+        is_hers = true
+      }
+      :dismiss => {
+        at = draws.below(owed.size)
+        press_on_toast(tab, at, "Dismiss")
+        _ = owed.remove(at)
+      }
+      :reload => tab.reload()
+      :reopen => {
+        tab.close()
+        tab = open_tab("/")
+      }
+      :other_tab => (tab, other) = (other, tab)
+    }
+
+    if step is :dismiss | :reload | :reopen | :other_tab { expect shown(tab) == before }
+    expect undos_on_offer(tab) == owed.size
+  }
 }
