@@ -13,7 +13,8 @@ tried in Chromium.
    torque, a chart of its fading torque and its price breaks. You can choose its orientation there.
 4. **Press Race** on up to four motors, and let them go. You can pause the race or scrub through it.
 
-Your toy, ticks, allowance, filters, finalists and chosen orientations are saved in the browser.
+Your toy, ticks, allowance, filters, finalists and chosen orientations are saved in the browser, and
+so is every Undo that's on offer.
 
     stet run --watch    # serves the page, and needs Node 22.15 or later
     stet test           # some tests need Chromium
@@ -57,6 +58,15 @@ Your toy, ticks, allowance, filters, finalists and chosen orientations are saved
   of "Your choice", and you can still replace the choice or give it up.
 - Choices are part of your design, so an example clears them and Undo brings them back. "Clear
   filters" and leaving the track don't touch them. A fresh page or an older save has none.
+
+## Undo
+
+- The page holds one *design*: a toy, its finalists and its choices. **If an example or an Undo
+  replaces your own, an Undo is offered until you use or dismiss it,** even after a reload or when you
+  next open the page. An example that you haven't changed needs none.
+- **It brings back exactly the design that was replaced,** and leaves the rest alone.
+- All of them are kept, with no limit but the browser's storage. Every open tab offers the same ones,
+  and F8 takes the keyboard to the newest. A fresh page or an older save offers none.
 
 ## The rules, and what's proved
 
@@ -162,7 +172,8 @@ The proofs share three gaps:
 - **That scrolling never changes the toy, the filters or the race's time,** with six kinds of swipe
   from each of the eleven sliders, and that a tap or a sideways drag does what the mouse does. The
   fingers are Chromium's emulation, and no real phone was tried.
-- **That Undo brings back whatever an example or another Undo replaced.**
+- **That Undo brings back whatever an example or another Undo replaced,** across reloads and tabs,
+  and stays on offer until it's used or dismissed.
 - **That the ticks and the allowance are saved,** that an older save opens without them, and that
   examples, Undo and "Clear filters" leave them alone.
 - **That choices are saved,** that an older save opens without them, that they outlast changes to the
@@ -218,8 +229,6 @@ The proofs share three gaps:
 - The filters' sliders go evenly up to 20 m, 80 s and ¥8, and by ever larger round numbers after that.
 - On a full track, a new finalist may replace the one in the last lane. If that one has been replaced
   by the time you answer, you're asked again, and if the new one no longer mounts, you're told.
-- The page holds one toy. If an example or an Undo replaces your own, an Undo stays on offer until
-  you dismiss it or leave the page. F8 takes the keyboard there.
 - A finalist keeps its lane when the toy changes, and says so if it now stalls or won't mount.
 - Sizes and weights go by tenths. A cavity is 1 to 300 mm each way, a wheel 5 to 200 mm and a toy 1
   to 2,000 g, and you can make up to 1,000,000.

@@ -11,6 +11,7 @@ import ./touch { steady_sliders }
 import ./toy_form { ToyForm }
 import ./track { Track }
 import ./tray { Tray }
+import ./undo { Undos }
 
 view Page() {
   <header class="masthead">
@@ -31,5 +32,6 @@ view Page() {
   </main>
   <Sheet/>
   <toasts.ToastList/>
+  <Undos/>
   <tooltips.Tooltips/>
 }

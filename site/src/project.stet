@@ -1,32 +1,15 @@
 // What the designer has entered, which is saved in the browser, and all that follows from it.
-import json { Json }
+import page
 import storage
 import ./catalog
-import ./choices { Choices }
-import ./demands { Allowance, Demands }
-import ./examples { Design, Example }
+import ./demands { Allowance }
+import ./examples { Example }
 import ./geometry { Orientation }
-import ./lineup { Lineup }
 import ./pricing { Quantity }
+import ./saved { Saved, Undo, read_save }
 import ./toy { Floor, Toy }
 import ./trial { Trial, try_motor }
 import ./wishes { Band, Measure, Wishes }
-
-data Saved {
-  toy: Toy,
-  toys: Quantity = 2000,
-  wishes: Wishes = Wishes {},
-  lineup: Lineup = Example.duckling.lineup(),
-  demands: Demands = Demands {},
-  choices: Choices = Choices {},
-}
-
-Saved is Json
-
-fn read_save(text: Str) -> Saved? {
-  saved = try json.try_decode<Saved>(text)
-  Saved { ..saved, lineup: saved.lineup.limited_to(catalog.motors.map(motor => motor.name)) }
-}
 
 live store = storage.slot("project", Saved { toy: Example.duckling.toy() }, from_text: read_save)
 
@@ -36,20 +19,24 @@ pub live wishes = @store.value.wishes
 pub live lineup = @store.value.lineup
 pub live demands = @store.value.demands
 live choices = @store.value.choices
+pub live undos = @store.value.undos
 pub live trials = catalog.motors.map(motor => try_motor(motor, @toy, @toys, @demands, @choices))
 
 pub fn trial_of(name: Str) -> Trial? { @trials.first_where(trial => trial.motor.name == name) }
 
 pub fn set_toy(changed: Toy) { @store.change(saved => saved.toy = changed) }
 
-// Returns the design that it replaced, as that was last saved by any tab.
-pub fn swap_design(design: Design) -> Design {
-  @store.change(saved => Design {
-    toy: replace(edit saved.toy, design.toy),
-    lineup: replace(edit saved.lineup, design.lineup),
-    choices: replace(edit saved.choices, design.choices),
-  })
+pub fn load(example: Example) {
+  new_id = page.uuid()
+  @store.change(saved => saved.load(example, new_id))
 }
+
+pub fn go_back(undo: Undo) {
+  new_id = page.uuid()
+  @store.change(saved => saved.go_back(undo, new_id))
+}
+
+pub fn dismiss(undo: Undo) { @store.change(saved => saved.dismiss(undo)) }
 
 pub fn set_toys(count: Quantity) { @store.change(saved => saved.toys = count) }
 

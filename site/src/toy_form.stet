@@ -1,9 +1,8 @@
 // The panel in which the designer describes her toy.
 import icons { Icon }
-import widgets/toasts
 import ./demands { Allowance }
 import ./dial { Dial }
-import ./examples { Design, Example }
+import ./examples { Example }
 import ./geometry { Block, Mm }
 import ./pricing { Quantity }
 import ./project { set_toy }
@@ -104,27 +103,10 @@ view Slider(dial: Dial, tenths: Int, on.slide: Int, ...input) {
   />
 }
 
-// Whenever her own work is replaced, even by an Undo, it's offered back until she turns that down.
-action load(example: Example) {
-  overlap if running
-
-  var replaced = project.swap_design(example.design())
-  var notice = "The {example.name} replaced your {parts_of(replaced)}."
-  while Example.all.all(other => other.design() != replaced) {
-    if not await toasts.show_with_button(notice, "Undo", duration: 0s) { return }
-    replaced = project.swap_design(replaced)
-    notice = "Going back replaced your other {parts_of(replaced)}."
-  }
-}
-
-fn parts_of(design: Design) -> Text {
-  if design.choices.ways.is_empty() { "toy and finalists" } else { "toy, finalists and choices" }
-}
-
 view Examples(toy: Toy) {
   <div class="segmented" role="group" aria-label="Examples">
     for example in Example.all {
-      <button class="small" aria-pressed={example.toy() == toy} on.click={load(example)}>
+      <button class="small" aria-pressed={example.toy() == toy} on.click={project.load(example)}>
         {example.label}
       </button>
     }

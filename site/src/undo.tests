@@ -56,8 +56,8 @@ fn press_on_toast(tab: BrowserTab, at: Int, button: Str) {
 
 type Step = measure | choose | example | undo | dismiss | reload | reopen | other_tab
 
-// `owed` is what the page showed just before each Undo was offered, and `is_hers` says whether
-// she has worked on the design that's showing.
+// `owed` is what the page showed just before each Undo was offered, newest first like the toasts.
+// `is_hers` says whether she has worked on the design that's showing.
 test "in any session, each design of hers that's replaced is on offer until she uses or dismisses it" {
   set_time_limit(240s)
   var draws = random.new(each(0..4))
@@ -83,7 +83,7 @@ test "in any session, each design of hers that's replaced is on offer until she 
       }
       :example => {
         tab.click(["Beetle", "Duckling", "Robot", "Truck"][draws.below(4)])
-        if is_hers { owed.push(before) }
+        if is_hers { owed.insert(0, before) }
         is_hers = false
       }
       :undo | :dismiss if owed.is_empty() => continue
@@ -91,7 +91,7 @@ test "in any session, each design of hers that's replaced is on offer until she 
         at = draws.below(owed.size)
         press_on_toast(tab, at, "Undo")
         expect shown(tab) == owed.remove(at)
-        if is_hers { owed.push(before) }
+        if is_hers { owed.insert(0, before) }
         is_hers = true
       }
       :dismiss => {
@@ -110,4 +110,76 @@ test "in any session, each design of hers that's replaced is on offer until she 
     if step is :dismiss | :reload | :reopen | :other_tab { expect shown(tab) == before }
     expect undos_on_offer(tab) == owed.size
   }
+}
+
+// The page wrote this before it saved an Undo.
+const older_save = `{"toy":{"cavity":{"length":40.0,"width":18.0,"height":25.0},`
+  + `"key_sides":["right","top","rear"],"weight":48.0,"wheel":28.0,"floor":"wood","shell":"duckling"},`
+  + `"toys":700,"wishes":{"distance":{"low":0},"time":{"low":0},"effort":{"low":0},`
+  + `"price":{"low":0,"high":300}},"lineup":{"lanes":["Gecko 11",null,"Firefly 6",null]},`
+  + `"demands":{"ticks":["tile"],"allowance":5},`
+  + `"choices":{"ways":{"Cricket 10":{"left":"left","top":"rear"}}}}`
+
+test "a save from before there were Undos in it opens whole, and offers none" {
+  tab = open_tab("/")
+  tab.store(:local, "project", older_save)
+  tab.reload()
+  expect undos_on_offer(tab) == 0 and finalists(tab) == ["Gecko 11", "Firefly 6"]
+  fields = ["Length", "Toys to make", "Most price", reading.allowance_field]
+  expect fields.map(label => tab.value(label)) == ["40.0", "700", "300", "5"]
+  expect tab.is_checked("Must also work on Glazed tile")
+  expect reading.chosen_rows(tab) == ["Cricket 10"]
+}
+
+test "after a reload, F8 goes to the newest Undo, which leaves the other settings alone" {
+  set_time_limit(120s)
+  tab = open_tab("/")
+  for length in ["41", "42", "43", "44", "45"] {
+    enter(tab, "Length", length)
+    tab.click("Truck")
+  }
+
+  tab.reload()
+  enter(tab, "Toys to make", "700")
+  tab.type("Most price", "300")
+  reading.allow(tab, 5)
+  for key in ["F8", "enter"] { tab.press(key) }
+  fields = ["Length", "Toys to make", "Most price", reading.allowance_field]
+  expect fields.map(label => tab.value(label)) == ["45.0", "700", "300", "5"]
+  expect undos_on_offer(tab) == 4
+}
+
+test "a tab that missed another's example loses neither design by its own Undo" {
+  (tab, other) = (open_tab("/"), open_tab("/", browser: "other"))
+  enter(tab, "Length", "41")
+  tab.click("Truck")
+  other.store(:local, "project", tab.stored(:local, "project"))
+  enter(other, "Length", "42")
+  other.click("Robot")
+  tab.store(:local, "project", other.stored(:local, "project"), is_heard: false)
+  tab.click("Undo")
+  expect tab.value("Length") == "41.0" and undos_on_offer(tab) == 1
+  tab.click("Undo")
+  expect tab.value("Length") == "42.0"
+}
+
+test "if an example can't be saved, an Undo or a reload still brings her design back" {
+  tab = open_tab("/")
+  enter(tab, "Length", "40")
+  tab.set_storage_full(true)
+  tab.click("Truck")
+  expect tab.value("Length") == "48.0"
+  if each(true, false) { tab.click("Undo") } else { tab.reload() }
+  expect tab.value("Length") == "40.0" and undos_on_offer(tab) == 0
+}
+
+test "an Undo in a save brings back no finalist that isn't in the catalog" {
+  tab = open_tab("/")
+  enter(tab, "Length", "40")
+  tab.click("Truck")
+  tab.store(:local, "project", tab.stored(:local, "project")?.replace("Carp 15", "Dodo 1"))
+  tab.reload()
+  tab.click("Undo")
+  for name in ["Race Hare 10", "Race Carp 23"] { tab.click(name) }
+  expect finalists(tab) == ["Gecko 11", "Hare 10", "Firefly 6", "Carp 23"]
 }

@@ -1,0 +1,57 @@
+// All that's kept in the browser. An Undo is saved together with the change that it reverses, so
+// there's no moment at which a design of hers is only in memory.
+import json { Json }
+import ./catalog
+import ./choices { Choices }
+import ./demands { Demands }
+import ./examples { Design, Example }
+import ./lineup { Lineup }
+import ./pricing { Quantity }
+import ./toy { Toy }
+import ./wishes { Wishes }
+
+// `replaced_by` is none if it was another Undo that replaced the design.
+pub data Undo { key id: Text, design: Design, replaced_by: Example? }
+
+pub data Saved {
+  toy: Toy,
+  toys: Quantity = 2000,
+  wishes: Wishes = Wishes {},
+  lineup: Lineup = Example.duckling.lineup(),
+  demands: Demands = Demands {},
+  choices: Choices = Choices {},
+  undos: List<Undo> = [],  // Those that are on offer, with the newest last.
+}
+
+pub Saved is Json
+
+pub fn read_save(text: Str) -> Saved? {
+  var saved = try json.try_decode<Saved>(text)
+  names = catalog.motors.map(motor => motor.name)
+  saved.lineup = saved.lineup.limited_to(names)
+  for edit undo in saved.undos { undo.design.lineup = undo.design.lineup.limited_to(names) }
+  saved
+}
+
+fn Saved.design(self) -> Design { Design { toy: @toy, lineup: @lineup, choices: @choices } }
+
+// Whenever her own work is replaced, even by an Undo, it's offered back under `new_id`.
+fn Saved.replace_design(edit self, design: Design, replaced_by: Example?, new_id: Str) {
+  replaced = @design()
+  if Example.all.all(example => example.design() != replaced) {
+    @undos.push(Undo { id: new_id, design: replaced, replaced_by })
+  }
+
+  (@toy, @lineup, @choices) = (design.toy, design.lineup, design.choices)
+}
+
+pub fn Saved.load(edit self, example: Example, new_id: Str) {
+  @replace_design(example.design(), example, new_id)
+}
+
+pub fn Saved.go_back(edit self, undo: Undo, new_id: Str) {
+  @dismiss(undo)
+  @replace_design(undo.design, none, new_id)
+}
+
+pub fn Saved.dismiss(edit self, undo: Undo) { @undos.retain(other => other.id != undo.id) }
