@@ -107,6 +107,14 @@ The proofs share three gaps:
 - **Making a choice or giving it up changes nothing about a motor with another name.** That the sixty
   names differ is only tested. (choices.stet, trial.stet)
 
+### Examples and Undo
+
+- **An example or an Undo sets just the design, and offers back the one that it replaced,** unless
+  that's an unchanged example. Pressing that Undo gives exactly the same toy, finalists and choices,
+  whatever was changed in between. (saved.stet)
+- **Using or dismissing an Undo takes away only the offers with its id.** The ids are random. That
+  they differ, and that the offers outlast a reload, is only tested. (saved.stet)
+
 ### Starting
 
 - **A motor that mounts is marked as stalled exactly when, in some try, it has less torque than the toy
