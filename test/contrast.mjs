@@ -27,15 +27,17 @@ async function look(page) {
   };
 }
 
+// Only the lower part counts, since a floor's swatch takes the top of its tile.
+const looksFilled = (inkShare, box) => inkShare({ ...box, y: box.bottom - 24, height: 24 }) > 0.5;
+
 async function checkForm(page, theme) {
   for (const choice of [".swatch.floor-carpet", ".side-name:nth-child(2)", ".side-name:nth-child(1)"]) {
     await page.click(choice);
   }
 
-  // A floor's swatch takes the top of its tile.
   const { inkShare, contrastIn } = await look(page);
   const filled = (await find(page, ".choice"))
-    .filter(box => inkShare({ ...box, y: box.bottom - 24, height: 24 }) > 0.5)
+    .filter(box => looksFilled(inkShare, box))
     .map(box => box.name)
     .join(" ");
   expect(filled === "left top rear Carpet", `${theme}: the choices that look set are "${filled}"`);
@@ -48,9 +50,9 @@ async function checkForm(page, theme) {
 }
 
 // A bar is solid between its thumbs, and nowhere else. `wanted` has a mark for each tenth of it.
-async function checkBars(page, theme, wanted) {
+async function checkBars(page, theme, wanted, filter = ".filter") {
   const { inkShare } = await look(page);
-  for (const bar of await find(page, ".range-slider")) {
+  for (const bar of await find(page, `${filter} .range-slider`)) {
     const drawn = [...wanted].map((mark, tenth) => {
       const x = bar.x + bar.width * (tenth + 0.5) / 10;
       if (mark === "o") return mark;  // A thumb is about there.
@@ -75,12 +77,82 @@ async function checkTrack(page, theme) {
   }
 }
 
+// This runs in the page. It lists what the open sheet has, or else the page, whatever that is.
+function survey() {
+  const root = document.querySelector("dialog") ?? document.body;
+  const all = [...root.querySelectorAll("*")].filter(element => {
+    const { width, height } = element.getBoundingClientRect();
+    return width > 1 && height > 1 && element.checkVisibility({ opacityProperty: true, visibilityProperty: true })
+      && !element.closest(":disabled, .toasts");
+  });
+  const boxOf = (part, name) => ({ name: name.trim(), ...part.getBoundingClientRect().toJSON() });
+  const wordsIn = element => [...element.childNodes].filter(node => node.nodeType === Node.TEXT_NODE && node.data.trim());
+  const isOn = ":has(> :checked), [aria-pressed=true], [aria-selected=true], [aria-current=true]";
+  const canBeOn = "label:has(> [type=radio], > [type=checkbox]:not([role=switch])), [aria-pressed], [aria-selected], [aria-current]";
+  return {
+    toggles: all.filter(element => element.matches(canBeOn))
+      .map(element => ({ ...boxOf(element, element.textContent), isOn: element.matches(isOn) })),
+    words: all.flatMap(wordsIn).map(node => {
+      const range = new Range();
+      range.selectNode(node);
+      return boxOf(range, node.data);
+    }),
+    shapes: all.filter(element => element instanceof HTMLElement && element.childNodes.length === 0)
+      .map(element => boxOf(element, `${element.localName}.${element.className}`)),
+  };
+}
+
+// Whatever is on is filled and whatever is off isn't, all words can be read, and all shapes show.
+async function checkEverything(page, where) {
+  const { inkShare, contrastIn } = await look(page);
+  const { toggles, words, shapes } = await page.run(survey);
+  expect(toggles.length > 0 && words.length > 0, `${where}: there's something to check`);
+  for (const box of toggles) {
+    expect(looksFilled(inkShare, box) === box.isOn, `${where}: "${box.name}" looks ${box.isOn ? "on" : "off"}`);
+  }
+
+  for (const box of words) expect(contrastIn(box) >= readable, `${where}: "${box.name}" can be read`);
+  for (const box of shapes) expect(inkShare(box) > 0 || contrastIn(box) >= plain, `${where}: ${box.name} shows`);
+}
+
+const set = (page, selector, value) => page.run((selector, value) => {
+  const input = document.querySelector(selector);
+  input.value = value;
+  input.dispatchEvent(new Event("input", { bubbles: true }));
+}, selector, value);
+
+async function checkBusyPage(page, theme) {
+  await page.click("[aria-label='Must also work on Glazed tile']");
+  await set(page, "#allowance", 5);
+  await set(page, "[aria-label='Race time']", 12);
+  await set(page, "[aria-label='Least time']", 210);
+  await set(page, "[aria-label='Most time']", 630);
+  await checkBars(page, theme, "--o====o--", "[data-measure=time]");
+  for (const shelf of ["offered", "filtered", "still", "refused"]) {
+    await page.click(`[role=tab] .shelf-${shelf}`);
+    await checkEverything(page, `${theme}, ${shelf}`);
+  }
+
+  // "Nose up" is chosen, and then set aside.
+  await page.click(".tray [aria-label^='Cricket 10:']");
+  await page.click(".way:nth-child(4)");
+  await page.click("dialog .primary");
+  await checkEverything(page, `${theme}, a sheet`);
+  await set(page, ".cavity label:last-child input", 17);
+  await checkEverything(page, `${theme}, a sheet with a choice set aside`);
+}
+
 await withChromium(async open => {
   for (const theme of ["light", "dark"]) {
-    const page = await open({ "forced-colors": "active", "prefers-color-scheme": theme });
+    const media = { "forced-colors": "active", "prefers-color-scheme": theme };
+    const page = await open(media);
     await page.resize(1366, 1100);
     await checkTrack(page, theme);
     await checkBars(page, theme, "o========o");
     await checkForm(page, theme);
+
+    const busy = await open(media);
+    await busy.resize(1366, 3200);
+    await checkBusyPage(busy, theme);
   }
 });
