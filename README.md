@@ -17,7 +17,7 @@ Your toy, ticks, allowance, filters, finalists and chosen orientations are saved
 so is every Undo that's on offer.
 
     stet run --watch    # serves the page, and needs Node 22.15 or later
-    stet test           # some tests need Chromium
+    stet test --scripts # some tests, and the scripts in test/, need Chromium
     stet prove
     stet release        # writes the site to site/dist
 
@@ -186,6 +186,9 @@ The proofs share three gaps:
   examples, Undo and "Clear filters" leave them alone.
 - **That choices are saved,** that an older save opens without them, that they outlast changes to the
   toy, the filters and the track, and that an example clears them.
+- **That a contrast theme hides nothing that's set.** test/contrast.mjs forces Chromium's light and
+  dark colors, and reads the choices, words, filters and track back from the screen's pixels. Windows
+  itself wasn't tried.
 - **All that the page shows and does:** the form, the table, the sliders, the drawings, the marks
   for a choice and for a key behind a wheel, the sheet's buttons and floors, the chart, the race, its
   keys and saving. Page tests read words, figures and shapes back, and compare them with answers that
@@ -237,6 +240,8 @@ The proofs share three gaps:
 - The filters' sliders go evenly up to 20 m, 80 s and ¥8, and by ever larger round numbers after that.
 - On a full track, a new finalist may replace the one in the last lane. If that one has been replaced
   by the time you answer, you're asked again, and if the new one no longer mounts, you're told.
+- In a contrast theme, whatever is set is filled, and the track is drawn in lines. The floors'
+  swatches, the toys, the keys and a sheet's pictures keep their own colors.
 - A finalist keeps its lane when the toy changes, and says so if it now stalls or won't mount.
 - Sizes and weights go by tenths. A cavity is 1 to 300 mm each way, a wheel 5 to 200 mm and a toy 1
   to 2,000 g, and you can make up to 1,000,000.

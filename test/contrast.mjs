@@ -49,14 +49,14 @@ async function checkForm(page, theme) {
   }
 }
 
-// A bar is solid between its thumbs, and nowhere else. `wanted` has a mark for each tenth of it.
+// `wanted` has a mark for each tenth of a bar: "o" for a thumb, "=" where it's solid, or else "-".
 async function checkBars(page, theme, wanted, filter = ".filter") {
   const { inkShare } = await look(page);
   for (const bar of await find(page, `${filter} .range-slider`)) {
-    const drawn = [...wanted].map((mark, tenth) => {
+    const drawn = [...wanted].map((_, tenth) => {
       const x = bar.x + bar.width * (tenth + 0.5) / 10;
-      if (mark === "o") return mark;  // A thumb is about there.
-      return inkShare({ x, y: bar.y + bar.height / 2 - 2, width: 1, height: 4 }) === 1 ? "=" : "-";
+      const isSolid = height => inkShare({ x, y: bar.y + (bar.height - height) / 2, width: 1, height }) === 1;
+      return isSolid(10) ? "o" : isSolid(4) ? "=" : "-";
     }).join("");
     expect(drawn === wanted, `${theme}: a filter's bar looks like ${drawn}, and not ${wanted}`);
   }

@@ -13,3 +13,9 @@ path { fill: none; stroke: var(--line); stroke-width: 1.5; }
 .legend div { display: grid; grid-template-columns: 1fr; gap: 0; align-content: space-between; padding-top: 0.2rem; border-top: 3px var(--dashes, solid) var(--line); }
 dt { color: var(--muted-foreground); font-size: 0.75rem; }
 dd { margin: 0; font-weight: 600; }
+
+/* The chart's lines keep their colors in a contrast theme, so the legend's have to as well. */
+@media (forced-colors: active) {
+  .legend div { forced-color-adjust: none; }
+  dt, dd { forced-color-adjust: auto; }
+}

@@ -13,3 +13,20 @@ output { display: block; color: var(--muted-foreground); font-size: 0.8rem; whit
 @media (max-width: 46rem) {
   .filters { grid-template-columns: 1fr 1fr; }
 }
+
+/* In a contrast theme the browser would fill each thumb's own slider from its left end. This draws
+   one bar in their place, which is solid between the thumbs. */
+@media (forced-colors: active) {
+  .thumbs {
+    --from: calc(8px + (100% - 32px) * var(--low));
+    --to: calc(24px + (100% - 32px) * var(--high));
+    forced-color-adjust: none;
+    background:
+      linear-gradient(90deg, transparent var(--from), Highlight 0 var(--to), transparent 0) center / 100% 6px no-repeat,
+      linear-gradient(CanvasText 0 0) center / 100% 1px no-repeat;
+  }
+
+  .thumbs :global(input) { --ring: Highlight; --input: transparent; appearance: none; }
+  .moving { fill: none; stroke: CanvasText; opacity: 1; vector-effect: non-scaling-stroke; }
+  .passing { fill: CanvasText; }
+}

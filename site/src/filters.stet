@@ -90,6 +90,9 @@ view Filter(measure: Measure, band: Band) {
     <output>{band_text(measure, band)}</output>
     <Histogram measure={measure}/>
     <range_slider.Slider
+      class="thumbs"
+      style.--low={F64(@thumbs.low) / F64(@scale.top)}
+      style.--high={F64(@thumbs.high) / F64(@scale.top)}
       aria-label={@scale.label}
       low_label="Least {measure.name}"
       high_label="Most {measure.name}"

@@ -19,3 +19,8 @@
 .way b { display: block; color: var(--foreground); font-weight: 500; }
 .way.works { background: color-mix(in srgb, var(--go) 14%, transparent); color: var(--go); }
 .way[aria-pressed="true"] { border-color: var(--primary); box-shadow: 0 0 0 1px var(--primary); }
+
+@media (forced-colors: active) {
+  .way[aria-pressed="true"] { border-color: Highlight; background: Highlight; color: HighlightText; box-shadow: none; }
+  .way[aria-pressed="true"] :global(*) { background: none; color: inherit; }
+}

@@ -27,3 +27,7 @@
   .shelves { justify-content: space-between; gap: 0; }
   .shelves :global([role="tab"]) { flex-direction: column; gap: 0.15rem; height: auto; padding: 0.4rem 0; font-size: 0.8rem; }
 }
+
+@media (forced-colors: active) {
+  .count { background: none; color: inherit; }
+}

@@ -44,3 +44,8 @@ fieldset, .dial { position: relative; }
 .swatch { height: 1.9rem; border-radius: 0.3rem; }
 .tick { justify-items: center; padding-block: 0.3rem; }
 .hint { display: block; margin-top: 0.3rem; font-size: 0.75rem; line-height: 1.3; }
+
+@media (forced-colors: active) {
+  .choice:has(:checked) { forced-color-adjust: none; border-color: Highlight; outline-color: CanvasText; background: Highlight; color: HighlightText; }
+  .swatch { forced-color-adjust: none; border: 1px solid; }
+}

@@ -72,3 +72,16 @@
   .keys { order: 1; }
   .ruler { font-size: 0.62rem; }
 }
+
+/* A contrast theme removes shadows, and any background that isn't one of its own colors. */
+@media (forced-colors: active) {
+  .floor, .finish span, .gauges progress { outline: 1px solid; outline-offset: -1px; }
+  .floor .course::before { content: ""; position: absolute; inset-block: 0; left: -2px; border-left: 2px solid; }
+  .finish, .trail, .footprint { background: CanvasText; }
+  .finish span { background: Canvas; }
+  .gauges progress, .ruler span { forced-color-adjust: none; color: CanvasText; }
+  .gauges progress { background: Canvas; }
+  .gauges progress::-webkit-progress-bar { background: Canvas; }
+  .gauges progress::-webkit-progress-value { background: CanvasText; }
+  .gauges progress::-moz-progress-bar { background: CanvasText; }
+}
