@@ -1,16 +1,10 @@
 #!/usr/bin/env node
 // With forced colors, as in a Windows contrast theme, this reads the page back from its pixels.
-import { withChromium } from "./support/chromium.mjs";
+import { expect, withChromium } from "./support/chromium.mjs";
 import { contrast } from "./support/picture.mjs";
 
 // WCAG's least contrast for a shape, and for text.
 const plain = 3, readable = 4.5;
-
-function expect(isRight, what) {
-  if (isRight) return;
-  console.error(`failed: ${what}`);
-  process.exitCode = 1;
-}
 
 // The words and the box of each element that matches.
 const find = (page, selector) => page.run(selector => [...document.querySelectorAll(selector)].map(

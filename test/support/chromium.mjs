@@ -95,3 +95,10 @@ export async function withChromium(steps) {
     await rm(profile, { recursive: true, force: true, maxRetries: 5 });
   }
 }
+
+// A failure is printed, and the script goes on to find any others.
+export function expect(isRight, what) {
+  if (isRight) return;
+  console.error(`failed: ${what}`);
+  process.exitCode = 1;
+}
