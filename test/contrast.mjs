@@ -109,18 +109,12 @@ async function checkEverything(page, where) {
   for (const box of shapes) expect(inkShare(box) > 0 || contrastIn(box) >= plain, `${where}: ${box.name} shows`);
 }
 
-const set = (page, selector, value) => page.run((selector, value) => {
-  const input = document.querySelector(selector);
-  input.value = value;
-  input.dispatchEvent(new Event("input", { bubbles: true }));
-}, selector, value);
-
 async function checkBusyPage(page, theme) {
   await page.click("[aria-label='Must also work on Glazed tile']");
-  await set(page, "#allowance", 5);
-  await set(page, "[aria-label='Race time']", 12);
-  await set(page, "[aria-label='Least time']", 210);
-  await set(page, "[aria-label='Most time']", 630);
+  await page.set("#allowance", 5);
+  await page.set("[aria-label='Race time']", 12);
+  await page.set("[aria-label='Least time']", 210);
+  await page.set("[aria-label='Most time']", 630);
   await checkBars(page, theme, "--o====o--", "[data-measure=time]");
   for (const shelf of ["offered", "filtered", "still", "refused"]) {
     await page.click(`[role=tab] .shelf-${shelf}`);
@@ -132,7 +126,7 @@ async function checkBusyPage(page, theme) {
   await page.click(".way:nth-child(4)");
   await page.click("dialog .primary");
   await checkEverything(page, `${theme}, a sheet`);
-  await set(page, ".cavity label:last-child input", 17);
+  await page.set(".cavity label:last-child input", 17);
   await checkEverything(page, `${theme}, a sheet with a choice set aside`);
 }
 

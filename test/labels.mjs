@@ -37,6 +37,24 @@ function figures() {
   });
 }
 
+const names = {
+  verdict: "Verdict", meters: "Distance", seconds: "Time", effort: "Winding", per_toy: "Per toy", total: "Order",
+};
+
+// A layout changes at a whole rem, so each of those is tried, and the pixel on either side of it.
+const widths = Array.from({ length: 1122 }, (_, i) => 320 + i).filter(width => [15, 0, 1].includes(width % 16));
+
+async function checkEveryWidth(page, shelf) {
+  await page.click(`[role=tab] .shelf-${shelf}`);
+  for (const width of [...widths, 2560]) {
+    await page.resize(width, 1024);
+    const found = await page.run(figures);
+    const unnamed = found.filter(figure => figure.name !== names[figure.kind]);
+    expect(found.length > 0 && unnamed.length === 0,
+      `at ${width} px, ${unnamed.length} of the ${found.length} figures under "${shelf}" lack their names`);
+  }
+}
+
 await withChromium(async open => {
   const page = await open();
   for (const width of [320, 735, 736, 768, 769, 1366]) {
@@ -47,4 +65,11 @@ await withChromium(async open => {
       expect(found === name, `at ${width} px, Carp 23's ${text} is named ${found}`);
     }
   }
+
+  // Ranges, long verdicts and a large order make the columns as wide as they get.
+  await page.click("[aria-label='Must also work on Glazed tile']");
+  await page.set("#allowance", 5);
+  await page.set("#toys", 1_000_000);
+  await page.set("[aria-label='Least distance']", 900);
+  for (const shelf of ["offered", "filtered", "still", "refused"]) await checkEveryWidth(page, shelf);
 });

@@ -66,6 +66,11 @@ async function openPage(sendToBrowser, address, media) {
   return {
     run,
     click: selector => run(selector => document.querySelector(selector).click(), selector),
+    set: (selector, value) => run((selector, value) => {
+      const input = document.querySelector(selector);
+      input.value = value;
+      input.dispatchEvent(new Event("input", { bubbles: true }));
+    }, selector, value),
     resize: (width, height) =>
       send("Emulation.setDeviceMetricsOverride", { width, height, deviceScaleFactor: 1, mobile: false }),
     picture: async () => {
