@@ -189,6 +189,8 @@ The proofs share three gaps:
 - **That a contrast theme hides nothing that's set.** test/contrast.mjs forces Chromium's light and
   dark colors, and reads the choices, words, filters and track back from the screen's pixels. Windows
   itself wasn't tried.
+- **That each of the catalog's figures has a heading or a label,** on every tab. test/labels.mjs tries
+  over 200 widths from 320 px up.
 - **All that the page shows and does:** the form, the table, the sliders, the drawings, the marks
   for a choice and for a key behind a wheel, the sheet's buttons and floors, the chart, the race, its
   keys and saving. Page tests read words, figures and shapes back, and compare them with answers that

@@ -17,7 +17,8 @@
 .cell small:not(.warning), .span { white-space: normal; }
 .span span { white-space: nowrap; }
 
-@media (min-width: 46rem) {
+/* Up to 48rem, data_table draws cards, and keeps their labels in the cells' padding. */
+@media (width > 48rem) {
   .motors :global(:is(th, td)) { min-width: 0; }
   .motors :global(:is(th, td):not(:first-child, :last-child)) { padding-inline: 0.4rem; }
   .motors :global(:is(th, td):last-child) { width: 7rem; padding-inline-start: 1rem; }
