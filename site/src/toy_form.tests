@@ -211,6 +211,31 @@ test "a figure may have a thousands comma or another script's digits, but no dec
   expect tab.value("Weight without motor, g") == figure
 }
 
+test "a Chinese keyboard's full stop is a decimal point" {
+  set_time_limit(120s)
+  (label, text, figure, counts) = each(
+    ("Length", "12。5", "12.5", "4 0 5 51"),
+    ("Length", "１２。５０", "12.5", "4 0 5 51"),
+    ("Weight without motor, g", "48。5", "48.5", "23 0 7 30"),
+  )
+  tab = open_tab("/")
+  tab.type(label, text)
+  expect shelf_counts(tab) == counts
+  tab.press("tab")
+  tab.reload()
+  expect tab.value(label) == figure and shelf_counts(tab) == counts
+}
+
+test "a Chinese keyboard's figure is refused if it's too fine, or has two points or a comma" {
+  tab = open_tab("/")
+  for text in ["12。55", "1。2。5", "12，5"] {
+    tab.type("Length", text)
+    expect tab.is_visible("Enter from 1 to 300 mm, to a tenth.")
+    tab.press("tab")
+    expect tab.value("Length") == "36.0" and shelf_counts(tab) == "23 0 7 30"
+  }
+}
+
 const weight_dial: (Text, Text) = ("Weight without motor, g", "Adjust the weight")
 const wheel_dial: (Text, Text) = ("Wheel diameter, mm", "Adjust the wheels")
 
