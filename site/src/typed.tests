@@ -22,6 +22,25 @@ test "a comma is taken just where it marks the thousands" {
   }
 }
 
+// The Chinese full stop, its half-width form, and the full-width and the Arabic point.
+const points: List<Text> = ["。", "｡", "．", "٫"]
+
+test "every keyboard's point is read just as a plain one is, wherever it's put" (
+  whole: u8,
+  tenth: u8,
+  finer: Bool,
+) {
+  (digit, rest) = (tenth % 10, if finer { "1" } else { "0" })
+  for plain in [
+    "{whole}.{digit}", "{whole}.{digit}{rest}", "{whole}.", ".{digit}", "1.{digit}.{rest}",
+    "1,{Int(whole).zero_pad(3)}.{digit}", "1.{digit},{rest}",
+  ] {
+    for point in points {
+      expect units_in(plain.replace(".", point)) == units_in(plain)
+    }
+  }
+}
+
 // What a size, the weight and the wheel would each make of `text`, in tenths.
 fn units_in(text: Str) -> List<Int?> {
   [
