@@ -169,8 +169,8 @@ The proofs share three gaps:
   catalog, so they catch a later slip. A change that's meant has to be made in both.
 - **The floors' figures** are those in the table below. The slow simulation has its own copy.
 - **That a run goes only forward and comes to rest,** and slips just when it's marked as wheelspin.
-- **That a typed size or weight is used exactly,** with up to 500 zeros after its tenths, and that a
-  comma is taken only for thousands.
+- **That a typed size or weight is used exactly,** with up to 500 zeros after its tenths, that a
+  comma is taken only for thousands, and that "。" follows the same rules as ".".
 - **That a filter's slider sets the limit that it shows,** and can set one just above any motor's
   figure, in random and extreme toys.
 - **That a motor's row, its key on the track and its newly opened sheet agree** on how it's mounted,
@@ -249,7 +249,8 @@ The proofs share three gaps:
   to 2,000 g, and you can make up to 1,000,000.
 - Zeros after the tenths make no difference, so 12.50 is 12.5. A finer figure is refused, and never
   rounded. In a size or a weight, whatever the browser's language, a comma can only mark the
-  thousands, as in 1,500. So 1,50 and 12,5 are refused. A point always marks the decimals.
+  thousands, as in 1,500. So 1,50 and 12,5 are refused. A point always marks the decimals, and so
+  does a Chinese keyboard's full stop, as in 12。5.
 
 The floors have these made-up figures. Grip is the tires' coefficient of friction, and sink is how far
 ahead of the axle the floor pushes back on a rolling wheel.

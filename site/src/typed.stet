@@ -32,13 +32,14 @@ pub TypedDiameter is Shown, FromText {
 const digits = ascii_set("0123456789")
 
 // Writes a number as a program would, which a field does by itself only for the built-in numbers.
+// The point may be the Chinese full stop in either width, the full-width point or the Arabic one.
 // A comma can only mark the thousands, as in the page's own "2,000", since "1,50" may be a slip.
 fn respell(typed: Str) -> Text? {
   var text = ""
   for char in typed.chars {
     match unicode.digit_value(char) {
       some(digit) => text.add("{digit}")
-      none if char is '．' | '٫' => text.push('.')  // The full-width and the Arabic point.
+      none if char is '。' | '｡' | '．' | '٫' => text.push('.')
       none => text.push_char(char)
     }
   }
