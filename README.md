@@ -21,6 +21,10 @@ so is every Undo that's on offer.
     stet prove
     stet release        # writes the site to site/dist
 
+**The released site has to be served over HTTP or HTTPS, from the top of its address.** Any host for
+static files will do, as will `python3 -m http.server --bind 127.0.0.1 --directory site/dist`. It
+doesn't open from a file, or from a server's subfolder.
+
 ## Several floors, and a weak spring
 
 - **The floors that count** are the chosen floor and those ticked under "Must also work on". Choosing

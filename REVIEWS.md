@@ -1,5 +1,8 @@
 # Reviews
 
+Each review describes the commit that it names. The bugs below have since been fixed, and the
+owner's questions settled. README.md says what holds today.
+
 ## 2027-01-08, of fd94151
 
 **No bug was found.** All of this was tried on the release build, in Chromium.
