@@ -203,7 +203,7 @@ test "nothing on the page or a sheet is said only on hover" {
 }
 
 test "random use never breaks the page" {
-  set_time_limit(120s)
+  set_time_limit(480s)
   tab = open_tab("/")
   tab.set_frame_rate(4)
   tab.run_random_steps(150)

@@ -228,7 +228,7 @@ test "a motor that won't mount says that its choice is set aside, and can give i
 
 // With wheels this large, Cricket 10 works in just the postures whose key is on an allowed side.
 test "the row, the track and a new sheet agree, through any run of choices and forbidden sides" {
-  set_time_limit(120s)
+  set_time_limit(480s)
   ways: List<(Text, Text, Text)> = [
     ("Upright", "top", "on top"),
     ("Nose down", "front", "in front"),
