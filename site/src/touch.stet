@@ -14,6 +14,11 @@ data Contact {
   gesture: Gesture = :undecided,
 }
 
+// A finger that stops a coasting page looks like any other, except that the slider moves under it.
+fn Contact.is_undecided(self) -> Bool {
+  @gesture == :undecided and @slider.get_bounding_client_rect().top == @top
+}
+
 // A finger that has gone fewer pixels than this may still be tapping.
 const wobble = 8.0
 
@@ -60,7 +65,7 @@ fn follow(event: TouchEvent) {
   finger = event.changed_touches[0]
   across = (finger.client_x - contact.landed.0).abs()
   down = (finger.client_y - contact.landed.1).abs()
-  if contact.gesture == :undecided and max(across, down) >= wobble {
+  if contact.is_undecided() and max(across, down) >= wobble {
     contact.gesture = if across > down { :sliding } else { :scrolling }
   }
 }
@@ -78,13 +83,14 @@ fn give_way() {
   for edit contact in @contacts { contact.gesture = :scrolling }
 }
 
-// A finger that stops a coasting page looks like a tap, except that the slider moves under it.
+// A finger that lifts before it has gone anywhere was tapping.
 fn lift(event: TouchEvent) {
   at = contact_for(event) else return
   if not event.target_touches.is_empty() { return }
-  Contact { slider, top, wanted, gesture, .. } = @contacts.remove(at)
-  is_tap = gesture == :undecided and slider.get_bounding_client_rect().top == top
-  if is_tap and wanted is some(position) { let_through(slider, position) }
+  contact = @contacts.remove(at)
+  if contact.is_undecided() and contact.wanted is some(position) {
+    let_through(contact.slider, position)
+  }
 }
 
 action let_through(slider: HTMLInputElement, position: Text) {

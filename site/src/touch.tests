@@ -141,7 +141,7 @@ test "no swipe that scrolls changes anything, even for a moment, whichever slide
   }
 }
 
-type Mishap = coasting | pinch | call
+type Mishap = coasting | coasting_and_slipping | pinch | call
 
 test "a finger that stops a coasting page, zooms or is interrupted changes nothing" {
   set_time_limit(240s)
@@ -152,8 +152,9 @@ test "a finger that stops a coasting page, zooms or is interrupted changes nothi
     center(tab, slider)
     tab.finger_down(slider, 30.0, 8.0)
     match mishap {
-      :coasting => {
+      :coasting | :coasting_and_slipping => {
         tab.scroll_by(slider, 0.0, 5.0)
+        if mishap == :coasting_and_slipping { tab.finger_move(slider, 55.0, 13.0) }
         tab.finger_up()
       }
       :pinch => {
