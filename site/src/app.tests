@@ -1,6 +1,8 @@
-// The figures in the page tests were worked out apart from the page, from the catalog's numbers.
 import test_tabs { css, open_tab, role }
-import ./reading { allow, enter, names, open_sheet, open_shelf, row_of, shelf_counts, tick }
+import ./helpers {
+  allow, enter, names, open_sheet, open_shelf, row_of, shelf_counts, tick, weight_field,
+  weight_slider, wheel_field, wheel_slider,
+}
 
 with test_tabs
 
@@ -41,10 +43,10 @@ test "each of the toy's figures moves motors between shelves, and outlasts a rel
     ("Length", "20", "9 0 6 45"),
     ("Width", "9.5", "7 0 6 47"),
     ("Height", "12", "7 0 6 47"),
-    ("Weight without motor, g", "150", "9 0 21 30"),
-    ("Adjust the weight", "150", "9 0 21 30"),
-    ("Wheel diameter, mm", "12", "20 0 2 38"),
-    ("Adjust the wheels", "12", "20 0 2 38"),
+    (weight_field, "150", "9 0 21 30"),
+    (weight_slider, "150", "9 0 21 30"),
+    (wheel_field, "12", "20 0 2 38"),
+    (wheel_slider, "12", "20 0 2 38"),
   )
   tab = open_tab("/")
   enter(tab, label, text)
@@ -110,8 +112,8 @@ test "a number that's out of range is refused with its limits, and the limits ar
   set_time_limit(120s)
   (label, least, most, beyond, reason) = each(
     ("Height", "1.0", "300.0", "300.1", "from 1 to 300 mm"),
-    ("Weight without motor, g", "1.0", "2000.0", "2000.1", "from 1 to 2,000 g"),
-    ("Wheel diameter, mm", "5.0", "200.0", "4.9", "from 5 to 200 mm"),
+    (weight_field, "1.0", "2000.0", "2000.1", "from 1 to 2,000 g"),
+    (wheel_field, "5.0", "200.0", "4.9", "from 5 to 200 mm"),
     ("Toys to make", "1", "1000000", "0", "from 1 to 1,000,000"),
   )
   tab = open_tab("/")
@@ -125,10 +127,10 @@ test "a number that's out of range is refused with its limits, and the limits ar
 
 test "a number counts as it's typed, and is taken back if it grows too large" {
   tab = open_tab("/")
-  tab.type("Weight without motor, g", "150")
+  tab.type(weight_field, "150")
   expect shelf_counts(tab) == "9 0 21 30"
   for key in ["0", "0", "tab"] { tab.press(key) }
-  expect tab.value("Weight without motor, g") == "48.0" and shelf_counts(tab) == "23 0 7 30"
+  expect tab.value(weight_field) == "48.0" and shelf_counts(tab) == "23 0 7 30"
 }
 
 test "an example that replaces the designer's own toy can be undone" {

@@ -1,5 +1,5 @@
 import test_tabs { BrowserTab, css, open_tab }
-import ./reading { allow, open_sheet, tick }
+import ./helpers { allow, open_sheet, tick }
 
 with test_tabs
 

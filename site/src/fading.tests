@@ -1,5 +1,5 @@
 import test_tabs { css, open_tab }
-import ./reading { allow, enter, open_sheet, open_shelf, tick }
+import ./helpers { allow, enter, open_sheet, open_shelf, tick, weight_field, wheel_field }
 
 with test_tabs
 
@@ -22,7 +22,7 @@ test "the chart draws the spring and each threshold at its torque" {
 test "the sheet says how long the wheels spin" {
   tab = open_tab("/")
   tab.click("Glazed tile")
-  enter(tab, "Weight without motor, g", "10")
+  enter(tab, weight_field, "10")
   open_sheet(tab, "Carp 15")
 
   // The rims start at 0.676 m/s, and the toy closes on them at 1.64 m/s².
@@ -45,7 +45,7 @@ test "a stall and a spin in place get different advice" {
   (name, advice) = each(("Flea 10", "Try less weight"), ("Sparrow 5", "Try larger wheels"))
   tab = open_tab("/")
   tab.click("Shaggy rug")
-  enter(tab, "Wheel diameter, mm", "10")
+  enter(tab, wheel_field, "10")
   open_shelf(tab, "still")
   tab.click("About {name}")
   expect tab.has_text(css(".story"), advice)

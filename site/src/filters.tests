@@ -5,7 +5,7 @@ import ./examples { Example }
 import ./pricing { Quantity }
 import ./toy { Toy, possible_key_sides }
 import ./trial { try_motor }
-import ./reading { enter, names, open_shelf, shelf_counts }
+import ./helpers { enter, names, open_shelf, shelf_counts }
 
 with test_tabs
 

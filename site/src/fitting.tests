@@ -1,18 +1,12 @@
 // Choosing an orientation, from the sheet to the row, the track and the save.
 import random
 import test_tabs { BrowserTab, css, open_tab }
-import ./reading {
-  cell_of, choose, chosen_rows, enter, look_at, names, open_sheet, open_shelf, row_of, shelf_counts,
-  tick,
+import ./helpers {
+  cell_of, choose, chosen_rows, enter, look_at, mounting, open_sheet, open_shelf, row_of,
+  shelf_counts, tick, weight_field, wheel_field,
 }
 
 with test_tabs
-
-// What a motor's row says under its name.
-fn mounting(tab: BrowserTab, name: Str) -> Text {
-  at = names(tab).find(name) else return "It isn't listed."
-  tab.texts(css("tbody tr:nth-child({at + 1}) [data-figure=name] > *"))[1..].join(" | ")
-}
 
 fn shown_way(tab: BrowserTab) -> Text { tab.texts(css(".way[aria-pressed=true] b")).join(" | ") }
 
@@ -106,7 +100,7 @@ test "a choice outlasts changes to the toy, cleared filters and a reload, on whi
   set_time_limit(120s)
   tab = open_tab("/")
   choose(tab, "Cricket 10", "Nose up")
-  enter(tab, "Weight without motor, g", "60")
+  enter(tab, weight_field, "60")
   expect mounting(tab, "Cricket 10") == nose_up and cell_of(tab, "Cricket 10", "meters") == "3.43 m"
   tab.type("Least distance", "500")
   open_shelf(tab, "filtered")
@@ -182,7 +176,7 @@ test "a choice that was given up leaves nothing to undo, or to mention" {
 // Nose up, Cricket 10 is 18 mm tall and reaches 5 mm below its axle. Upright, those are 12 and 3.5.
 test "a choice that stops working is set aside, and comes back when it works again" {
   set_time_limit(120s)
-  (field, too_little, enough) = each(("Height", "17.9", "18"), ("Wheel diameter, mm", "10", "10.1"))
+  (field, too_little, enough) = each(("Height", "17.9", "18"), (wheel_field, "10", "10.1"))
   tab = open_tab("/")
   tab.click("Race Cricket 10")
   choose(tab, "Cricket 10", "Nose up")

@@ -1,16 +1,12 @@
 // The ticks and the allowance, from the form to the table, and what's read from a save.
 import test_tabs { BrowserTab, css, open_tab, role }
-import ./reading {
-  allow, allowance_field, cell_of, chosen_rows, names, open_shelf, shelf_counts, tick,
+import ./helpers {
+  allow, allowance_field, cell_of, chosen_rows, finalists, names, open_shelf, pressed_examples,
+  shelf_counts, tick, ticks_and_allowance,
 }
 import ./wishes { Shelf }
 
 with test_tabs
-
-fn settings(tab: BrowserTab) -> Text {
-  ticked = Floor.all.filter(floor => tab.is_checked("Must also work on {floor.label}"))
-  "{ticked.map(floor => floor.name).join(" ")} | {tab.value(allowance_field)}"
-}
 
 fn summary(tab: BrowserTab, name: Str) -> Text {
   ["verdict", "meters", "seconds"].map(figure => cell_of(tab, name, figure)).join(" | ")
@@ -18,7 +14,7 @@ fn summary(tab: BrowserTab, name: Str) -> Text {
 
 test "ticking a floor gives each motor its worst verdict, and a range of figures" {
   tab = open_tab("/")
-  expect shelf_counts(tab) == "23 0 7 30" and settings(tab) == " | 0"
+  expect shelf_counts(tab) == "23 0 7 30" and ticks_and_allowance(tab) == " | 0"
   tick(tab, "Carpet")
   expect shelf_counts(tab) == "9 0 21 30"
   expect summary(tab, "Gecko 11") == "Clean start | 4.04 to 10.68 m | 23.6 to 26.8 s"
@@ -35,9 +31,10 @@ test "ticking the chosen floor changes nothing, and choosing another changes no 
   tick(tab, "Wood")
   expect summary(tab, "Hare 10") == "Wheelspin | 8.81 m | 27.7 s"
   tab.click("Carpet")
-  expect settings(tab) == "wood | 0" and cell_of(tab, "Hare 10", "verdict") == "Wheelspin on Wood"
+  expect ticks_and_allowance(tab) == "wood | 0"
+    and cell_of(tab, "Hare 10", "verdict") == "Wheelspin on Wood"
   tab.click("Wood")
-  expect settings(tab) == "wood | 0" and shelf_counts(tab) == "23 0 7 30"
+  expect ticks_and_allowance(tab) == "wood | 0" and shelf_counts(tab) == "23 0 7 30"
 }
 
 test "an allowance stalls the motors that have less to spare" {
@@ -124,12 +121,12 @@ test "an allowance that isn't a whole percent from 0 to 30 is refused" {
     tab.type(allowance_field, text)
     expect tab.is_visible("Enter a whole percent from 0 to 30.")
     tab.press("tab")
-    expect settings(tab) == " | 4" and shelf_counts(tab) == "20 0 1 39"
+    expect ticks_and_allowance(tab) == " | 4" and shelf_counts(tab) == "20 0 1 39"
   }
 
   allow(tab, 30)
   tab.reload()
-  expect settings(tab) == " | 30"
+  expect ticks_and_allowance(tab) == " | 30"
 }
 
 test "both settings outlast an example, a reload, cleared filters and an Undo" {
@@ -143,13 +140,13 @@ test "both settings outlast an example, a reload, cleared filters and an Undo" {
   expect shelf_counts(tab) == "7 0 32 21"
   tab.type("Most price", "200")
   tab.click("Clear filters")
-  expect shelf_counts(tab) == "7 0 32 21" and settings(tab) == "carpet | 10"
-  reading.enter(tab, "Length", "20")
+  expect shelf_counts(tab) == "7 0 32 21" and ticks_and_allowance(tab) == "carpet | 10"
+  helpers.enter(tab, "Length", "20")
   tab.click("Beetle")
   tick(tab, "Glazed tile")
   allow(tab, 5)
   tab.click("Undo")
-  expect tab.value("Length") == "20.0" and settings(tab) == "tile carpet | 5"
+  expect tab.value("Length") == "20.0" and ticks_and_allowance(tab) == "tile carpet | 5"
 }
 
 test "two tabs that change the settings by turns lose none of each other's work" {
@@ -158,11 +155,11 @@ test "two tabs that change the settings by turns lose none of each other's work"
   tick(tab, "Carpet")
   allow(other, 10)
   tick(other, "Foam mat")
-  reading.enter(tab, "Length", "37.0")
+  helpers.enter(tab, "Length", "37.0")
   allow(tab, 7)
   tick(other, "Carpet")
   for shown in [tab, other] {
-    expect settings(shown) == "mat | 7" and shown.value("Length") == "37.0"
+    expect ticks_and_allowance(shown) == "mat | 7" and shown.value("Length") == "37.0"
   }
 }
 
@@ -176,10 +173,10 @@ test "an older save keeps all that it had, with no ticks and 0%" {
   tab = open_tab("/")
   tab.store(:local, "project", older_save)
   tab.reload()
-  expect settings(tab) == " | 0" and shelf_counts(tab) == "10 11 6 33"
-  expect tab.texts(css("[aria-label=Examples] [aria-pressed=true]")) == ["Robot"]
+  expect ticks_and_allowance(tab) == " | 0" and shelf_counts(tab) == "10 11 6 33"
+  expect pressed_examples(tab) == ["Robot"]
   expect tab.value("Toys to make") == "700" and tab.value("Most price") == "300"
-  expect tab.texts(css(".nameplate > :first-child")) == ["Gecko 11", "Magpie 14"]
+  expect finalists(tab) == ["Gecko 11", "Magpie 14"]
 }
 
 test "a save from before there were choices keeps all that it had, and has none" {
@@ -190,10 +187,10 @@ test "a save from before there were choices keeps all that it had, and has none"
     older_save.replace("]}}", `]},"demands":{"ticks":["tile"],"allowance":5}}`),
   )
   tab.reload()
-  expect settings(tab) == "tile | 5"
-  expect tab.texts(css("[aria-label=Examples] [aria-pressed=true]")) == ["Robot"]
+  expect ticks_and_allowance(tab) == "tile | 5"
+  expect pressed_examples(tab) == ["Robot"]
   expect tab.value("Toys to make") == "700" and tab.value("Most price") == "300"
-  expect tab.texts(css(".nameplate > :first-child")) == ["Gecko 11", "Magpie 14"]
+  expect finalists(tab) == ["Gecko 11", "Magpie 14"]
   for shelf in Shelf.all {
     open_shelf(tab, shelf.name)
     expect not names(tab).is_empty() and chosen_rows(tab).is_empty()

@@ -1,5 +1,5 @@
 import test_tabs { BrowserTab, css, open_tab, wait }
-import ./reading { allow, enter, left_of, tick }
+import ./helpers { allow, enter, left_of, tick, weight_field }
 
 with test_tabs
 
@@ -26,7 +26,7 @@ test "ten seconds in, each toy is drawn where it has got to" {
 test "only a toy whose wheels are slipping smokes" {
   tab = open_tab("/")
   tab.click("Glazed tile")
-  enter(tab, "Weight without motor, g", "10")
+  enter(tab, weight_field, "10")
   tab.type("Race time", "0.1")
   expect tab.count(css(".lane-2 .smoke")) == 1
   tab.type("Race time", "3")
@@ -65,7 +65,7 @@ test "a change to the toy or the finalists calls the race back, but a filter doe
 
 test "there's no race when no finalist can move" {
   tab = open_tab("/")
-  enter(tab, "Weight without motor, g", "2000")
+  enter(tab, weight_field, "2000")
   expect tab.is_disabled("Let them go")
   for name in ["Gecko 11", "Carp 15", "Firefly 6"] { tab.click("Withdraw {name}") }
   expect tab.is_disabled("Let them go") and tab.count(css(".runner")) == 0

@@ -1,5 +1,5 @@
 import test_tabs { BrowserTab, css, open_tab, role }
-import ./reading { enter, open_sheet, open_shelf, row_of }
+import ./helpers { enter, open_sheet, open_shelf, row_of, wheel_field }
 
 with test_tabs
 
@@ -66,7 +66,7 @@ test "a refused motor opens on its nearest miss, and says what it needs" {
 test "a motor that scrapes every way opens on the way that needs the least wheels" {
   tab = open_tab("/")
   tab.click("Robot")
-  enter(tab, "Wheel diameter, mm", "15")
+  enter(tab, wheel_field, "15")
   open_sheet(tab, "Gecko 5")
   expect tab.texts(css(".fit"))
     == ["This way, the casing would scrape the floor. It needs wheels larger than 16 mm."]
@@ -96,7 +96,7 @@ test "the wheel's arrow turns the way that the orientation would drive" {
 test "each of the eight postures has its own words, room, key and drawing" {
   tab = open_tab("/")
   tab.click("Truck")
-  enter(tab, "Wheel diameter, mm", "50")
+  enter(tab, wheel_field, "50")
   for side in ["top", "front", "rear"] { tab.click(side) }
   for at, (posture, room, key, outline, angle) in [
     ("Upright", "24 × 18 × 31", "on top", "-8 -24 24 31", 270),
@@ -141,7 +141,7 @@ test "a key in a side is drawn there, and is behind the wheel only if that reach
     ("17.8", "."),
     ("17.9", ", behind the wheel, so plan a removable key and a hole for it."),
   ] {
-    enter(tab, "Wheel diameter, mm", wheel)
+    enter(tab, wheel_field, wheel)
     open_sheet(tab, name)
     expect tab.texts(css(".fit"))[0].ends_with("The key is on the {side}{ending}")
     expect key_placement(tab, "plan") == "translate(8 0) rotate({angle})"

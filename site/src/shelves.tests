@@ -1,7 +1,7 @@
 // These set the table beside the trials, whose rules are proved, and write each figure out afresh.
 import test_tabs { css, open_tab, role }
 import ./examples { Example }
-import ./reading { enter, names, open_shelf, row_of }
+import ./helpers { enter, names, open_shelf, row_of, wheel_field }
 import ./toy { Toy }
 import ./trial { Outcome, try_motor }
 
@@ -47,7 +47,7 @@ test "every motor is on its own shelf, with its own verdict and figures" {
   (toy, toys) = each((duckling, 4999), (Toy { ..duckling, wheel: 20.0, floor: :rug }, 50_000))
   tab = open_tab("/")
   tab.click(toy.floor.label)
-  enter(tab, "Wheel diameter, mm", "{toy.wheel}")
+  enter(tab, wheel_field, "{toy.wheel}")
   enter(tab, "Toys to make", "{toys}")
   trials = catalog.motors.map(motor => try_motor(motor, toy, toys))
   for shelf in ["offered", "still", "refused"] {

@@ -1,12 +1,9 @@
 // A finger on the sliders, on a phone's screen.
 import random
 import test_tabs { BrowserTab, css, open_blank_tab, wait }
-import ./reading { enter, shelf_counts }
+import ./helpers { enter, shelf_counts, weight_field, weight_slider, wheel_field, wheel_slider }
 
 with test_tabs
-
-const weight_field = "Weight without motor, g"
-const weight_slider = "Adjust the weight"
 
 fn open_phone(browser: Str = "phone") -> BrowserTab {
   tab = open_blank_tab(browser)
@@ -61,14 +58,19 @@ test "a swipe up from the weight's slider or its thumb only scrolls" {
 test "a swipe up from the wheel's slider, a filter's or the race's only scrolls" {
   set_time_limit(120s)
   tab = open_phone()
-  enter(tab, "Wheel diameter, mm", "28.5")
+  enter(tab, wheel_field, "28.5")
   for slider in [
-    "Adjust the wheels", "Distance", "Running time", "Winding effort", "Price per toy", "Race time",
+    wheel_slider,
+    "Distance",
+    "Running time",
+    "Winding effort",
+    "Price per toy",
+    "Race time",
   ] {
     expect swipe_up(tab, css("[aria-label='{slider}']"), 0.5) > 100.0
   }
 
-  expect tab.value("Wheel diameter, mm") == "28.5" and shelf_counts(tab) == "24 0 7 29"
+  expect tab.value(wheel_field) == "28.5" and shelf_counts(tab) == "24 0 7 29"
   expect tab.texts(css(".filter output")) == ["Any", "Any", "Any", "Any"]
   expect tab.texts(css("[role=timer]")) == ["0.0 s"]
 }
@@ -100,7 +102,7 @@ fn sliders(tab: BrowserTab) -> List<Text> {
 fn open_with_work() -> BrowserTab {
   tab = open_phone()
   enter(tab, weight_field, "48.5")
-  enter(tab, "Wheel diameter, mm", "28.5")
+  enter(tab, wheel_field, "28.5")
   for (slider, position) in [("Least distance", "300"), ("Most price", "700"), ("Race time", "9")] {
     tab.type(slider, position)
   }

@@ -1,21 +1,14 @@
 import random
 import test_tabs { BrowserTab, css, open_blank_tab, open_tab, wait }
-import ./reading { choose, chosen_rows, enter, shelf_counts }
+import ./helpers {
+  allowed_sides, choose, chosen_rows, enter, finalists, form_numbers, paste_over, pressed_examples,
+  shelf_counts, weight_field, weight_slider, wheel_field, wheel_slider,
+}
 
 with test_tabs
 
-const sides: List<Text> = ["left", "right", "top", "front", "rear"]
-
-fn ticked(tab: BrowserTab) -> Text { sides.filter(side => tab.is_checked(side)).join(" ") }
-
-fn figures(tab: BrowserTab) -> Text {
-  ["Length", "Width", "Height", "Weight without motor, g", "Wheel diameter, mm", "Toys to make"]
-    .map(label => tab.value(label))
-    .join(" ")
-}
-
 test "there's a checkbox for each side but the bottom" {
-  expect open_tab("/").texts(css(".side-name")) == sides
+  expect open_tab("/").texts(css(".side-name")) == ["left", "right", "top", "front", "rear"]
 }
 
 test "with just one side ticked, every match has its key there" {
@@ -29,7 +22,7 @@ test "with just one side ticked, every match has its key there" {
   tab = open_tab("/")
   for box in ["right", "top", "rear", side] { tab.click(box) }
   tab.reload()
-  expect ticked(tab) == side
+  expect allowed_sides(tab) == side
   mountings = tab.texts(css("[data-figure=name] small"))
   expect mountings.size > 0 and mountings.all(words => words.ends_with(" · key {place}"))
 }
@@ -43,8 +36,8 @@ test "each example fills in the whole form" {
     ("Robot", "21.0 19.0 38.0 70.0 22.0 2000", "left rear", "Wood"),
   ] {
     tab.click(example)
-    expect figures(tab) == numbers and ticked(tab) == keys and tab.is_checked(floor)
-    expect tab.texts(css("[aria-label=Examples] [aria-pressed=true]")) == [example]
+    expect form_numbers(tab) == numbers and allowed_sides(tab) == keys and tab.is_checked(floor)
+    expect pressed_examples(tab) == [example]
   }
 }
 
@@ -55,12 +48,12 @@ test "two tabs that edit the toy by turns lose none of each other's work" {
   other.type("Width", "20.0")
   tab.type("Length", "41.0")
   other.click("Carpet")
-  enter(tab, "Wheel diameter, mm", "30.0")
+  enter(tab, wheel_field, "30.0")
   enter(other, "Toys to make", "700")
   tab.click("top")
   for shown in [tab, other] {
-    expect figures(shown) == "41.0 20.0 25.0 48.0 30.0 700"
-    expect ticked(shown) == "right front rear" and shown.is_checked("Carpet")
+    expect form_numbers(shown) == "41.0 20.0 25.0 48.0 30.0 700"
+    expect allowed_sides(shown) == "right front rear" and shown.is_checked("Carpet")
   }
 }
 
@@ -80,10 +73,10 @@ test "an Undo that replaces another tab's later work can be undone too" {
   tab.click("Truck")
   enter(other, "Height", "77")
   tab.click("Undo")
-  expect figures(other) == "20.0 18.0 25.0 48.0 28.0 2000"
+  expect form_numbers(other) == "20.0 18.0 25.0 48.0 28.0 2000"
   expect tab.is_visible("Undo")
   tab.click("Undo")
-  expect figures(other) == "48.0 26.0 77.0 95.0 44.0 2000"
+  expect form_numbers(other) == "48.0 26.0 77.0 95.0 44.0 2000"
 }
 
 type Work = size | side | floor | finalist | choice
@@ -100,8 +93,8 @@ fn do_work(tab: BrowserTab, work: Work) {
 
 fn design(tab: BrowserTab) -> Text {
   floor = Floor.all.first_where(choice => tab.is_checked(choice.label)) else panic("none is chosen")
-  finalists = tab.texts(css(".nameplate > :first-child")).join(", ")
-  "{figures(tab)} | {ticked(tab)} | {floor.label} | {finalists} | {chosen_rows(tab).join(", ")}"
+  racing = finalists(tab).join(", ")
+  "{form_numbers(tab)} | {allowed_sides(tab)} | {floor.label} | {racing} | {chosen_rows(tab).join(", ")}"
 }
 
 test "whatever replaces her work, and wherever it was done, the newest Undo brings it back" {
@@ -123,8 +116,8 @@ test "a caliper's reading counts, whether it's typed or pasted" {
   set_time_limit(120s)
   (label, text, counts) = each(
     ("Width", "12.50", "11 0 7 42"),
-    ("Weight without motor, g", "150.00", "9 0 21 30"),
-    ("Wheel diameter, mm", "12.000", "20 0 2 38"),
+    (weight_field, "150.00", "9 0 21 30"),
+    (wheel_field, "12.000", "20 0 2 38"),
   )
   tab = open_tab("/")
   if each(false, true) {
@@ -160,15 +153,9 @@ const decimal_fields: List<(Text, Int, Int)> = [
   ("Length", 10, 3000),
   ("Width", 10, 3000),
   ("Height", 10, 3000),
-  ("Weight without motor, g", 10, 20_000),
-  ("Wheel diameter, mm", 50, 2000),
+  (weight_field, 10, 20_000),
+  (wheel_field, 50, 2000),
 ]
-
-fn paste_over(tab: BrowserTab, label: Str, text: Str) {
-  tab.type(label, "")
-  tab.paste(label, text)
-  tab.press("tab")
-}
 
 // The other tab shows the figure that was saved, where the first goes on showing what was typed.
 test "zeros after the tenths make no difference to any field, and any other digit is refused" {
@@ -206,9 +193,9 @@ test "a figure may have a thousands comma or another script's digits, but no dec
   tab = open_blank_tab()
   tab.set_language(language)
   tab.visit("/")
-  enter(tab, "Weight without motor, g", text)
+  enter(tab, weight_field, text)
   tab.reload()
-  expect tab.value("Weight without motor, g") == figure
+  expect tab.value(weight_field) == figure
 }
 
 test "a Chinese keyboard's full stop is a decimal point" {
@@ -216,7 +203,7 @@ test "a Chinese keyboard's full stop is a decimal point" {
   (label, text, figure, counts) = each(
     ("Length", "12。5", "12.5", "4 0 5 51"),
     ("Length", "１２。５０", "12.5", "4 0 5 51"),
-    ("Weight without motor, g", "48。5", "48.5", "23 0 7 30"),
+    (weight_field, "48。5", "48.5", "23 0 7 30"),
   )
   tab = open_tab("/")
   tab.type(label, text)
@@ -236,8 +223,8 @@ test "a Chinese keyboard's figure is refused if it's too fine, or has two points
   }
 }
 
-const weight_dial: (Text, Text) = ("Weight without motor, g", "Adjust the weight")
-const wheel_dial: (Text, Text) = ("Wheel diameter, mm", "Adjust the wheels")
+const weight_dial: (Text, Text) = (weight_field, weight_slider)
+const wheel_dial: (Text, Text) = (wheel_field, wheel_slider)
 
 // Enters a figure, presses a key on its slider, and returns the figure that the field then shows.
 fn nudge(tab: BrowserTab, dial: (Text, Text), from: Str, key: Str) -> F64 {

@@ -1,9 +1,7 @@
 import test_tabs { BrowserTab, css, open_tab }
-import ./reading { allow, enter, left_of, open_shelf, shelf_counts, tick }
+import ./helpers { allow, enter, finalists, lanes, left_of, open_shelf, shelf_counts, tick }
 
 with test_tabs
-
-fn finalists(tab: BrowserTab) -> List<Text> { tab.texts(css(".nameplate > :first-child")) }
 
 test "each finalist's flag stands at its distance on the ruler" {
   tab = open_tab("/")
@@ -72,11 +70,6 @@ test "a finalist isn't replaced by a motor that has stopped fitting since she wa
   tab.click("Replace Carp 23")
   expect finalists(tab) == ["Gecko 11", "Carp 15", "Firefly 6", "Carp 23"]
   expect tab.is_visible("Hare 10 no longer mounts in your toy.")
-}
-
-// The names in the four lanes, with "" for a free one.
-fn lanes(tab: BrowserTab) -> List<Text> {
-  List.filled_by(4, at => tab.texts(css("li.lane-{at + 1} .nameplate > :first-child")).join(""))
 }
 
 test "whatever changes while she's asked, her next press acts on the track that she sees" {

@@ -7,7 +7,7 @@ import ./run { slow_model }
 import ./samples { cart, plain_motor }
 import ./toy { Floor }
 
-// The verdict by the ticket's own words, without the list of conditions.
+// The verdict as README.md words it, without the code's list of tries.
 fn plain_verdict(motor: Motor, toy: Toy, demands: Demands) -> Text {
   floors = Floor.all.filter(floor => floor == toy.floor or demands.ticks.has(floor))
   for launch in [Launch.stalled, :stuck, :wheelspin] {

@@ -1,13 +1,12 @@
 // Undo, across reloads and tabs.
 import random
 import test_tabs { BrowserTab, css, open_tab }
-import ./reading { cell_of, choose, enter, shelf_counts, tick }
+import ./helpers {
+  allow, allowance_field, cell_of, choose, chosen_rows, enter, finalists, open_sheet, open_shelf,
+  shelf_counts, tick, undos_on_offer,
+}
 
 with test_tabs
-
-fn finalists(tab: BrowserTab) -> List<Text> { tab.texts(css(".nameplate > :first-child")) }
-
-fn undos_on_offer(tab: BrowserTab) -> Int { tab.count(css(".toast button", text: "Undo")) }
 
 test "an Undo outlasts reloads until it's used, and brings back just the design" {
   set_time_limit(120s)
@@ -22,7 +21,7 @@ test "an Undo outlasts reloads until it's used, and brings back just the design"
   tab.click("Undo")
   expect tab.value("Length") == "40.0" and finalists(tab) == ["Gecko 11", "Carp 15", "Firefly 6"]
   expect tab.is_checked("Must also work on Carpet") and shelf_counts(tab) == "9 0 21 30"
-  reading.open_shelf(tab, "still")
+  open_shelf(tab, "still")
   row = cell_of(tab, "Cricket 10", "name")
   expect row.contains("Nose up · key at the rear") and row.contains("Your choice")
   tab.reload()
@@ -73,7 +72,7 @@ test "in any session, each design of hers that's replaced is on offer until she 
         is_hers = true
       }
       :choose => {
-        reading.open_sheet(tab, "Cricket 10")
+        open_sheet(tab, "Cricket 10")
         if tab.is_enabled("Use this way") {
           tab.click("Use this way")
           is_hers = true
@@ -125,10 +124,10 @@ test "a save from before there were Undos in it opens whole, and offers none" {
   tab.store(:local, "project", older_save)
   tab.reload()
   expect undos_on_offer(tab) == 0 and finalists(tab) == ["Gecko 11", "Firefly 6"]
-  fields = ["Length", "Toys to make", "Most price", reading.allowance_field]
+  fields = ["Length", "Toys to make", "Most price", allowance_field]
   expect fields.map(label => tab.value(label)) == ["40.0", "700", "300", "5"]
   expect tab.is_checked("Must also work on Glazed tile")
-  expect reading.chosen_rows(tab) == ["Cricket 10"]
+  expect chosen_rows(tab) == ["Cricket 10"]
 }
 
 test "after a reload, F8 goes to the newest Undo, which leaves the other settings alone" {
@@ -142,9 +141,9 @@ test "after a reload, F8 goes to the newest Undo, which leaves the other setting
   tab.reload()
   enter(tab, "Toys to make", "700")
   tab.type("Most price", "300")
-  reading.allow(tab, 5)
+  allow(tab, 5)
   for key in ["F8", "enter"] { tab.press(key) }
-  fields = ["Length", "Toys to make", "Most price", reading.allowance_field]
+  fields = ["Length", "Toys to make", "Most price", allowance_field]
   expect fields.map(label => tab.value(label)) == ["45.0", "700", "300", "5"]
   expect undos_on_offer(tab) == 4
 }

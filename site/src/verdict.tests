@@ -1,5 +1,7 @@
 import test_tabs { BrowserTab, css, open_tab }
-import ./reading { enter, names, open_sheet, open_shelf, shelf_counts }
+import ./helpers {
+  enter, finalists, names, open_sheet, open_shelf, shelf_counts, weight_field, wheel_field,
+}
 
 with test_tabs
 
@@ -10,7 +12,7 @@ fn marked_rows(tab: BrowserTab) -> List<Text> {
 }
 
 fn marked_lanes(tab: BrowserTab) -> List<Text> {
-  tab.texts(css(".nameplate:has(.caution) > :first-child"))
+  finalists(tab, within: ".lane:has(.nameplate .caution)")
 }
 
 fn sheet_warns(tab: BrowserTab, name: Str) -> Bool {
@@ -47,7 +49,7 @@ test "a row, a lane and a sheet all change as the wheel grows over the key" {
   tab = open_tab("/")
   tab.click("Truck")
   for (wheel, is_behind) in [("17.8", false), ("17.9", true)] {
-    enter(tab, "Wheel diameter, mm", wheel)
+    enter(tab, wheel_field, wheel)
     expect names(tab).has("Carp 6") and marked_rows(tab).has("Carp 6") == is_behind
     expect marked_lanes(tab).has("Carp 6") == is_behind
     expect sheet_warns(tab, "Carp 6") == is_behind
@@ -57,10 +59,10 @@ test "a row, a lane and a sheet all change as the wheel grows over the key" {
 test "a finalist loses its mark if it won't mount, but not if it stalls" {
   tab = open_tab("/")
   enter(tab, "Width", "12.5")
-  expect tab.texts(css(".lane-2 .nameplate > :first-child")) == ["Carp 15"]
+  expect finalists(tab, within: ".lane-2") == ["Carp 15"]
   expect tab.texts(css(".lane-2 .notice")) == ["Won't mount: too big"]
   expect marked_lanes(tab) == ["Firefly 6"]
-  enter(tab, "Weight without motor, g", "2000")
+  enter(tab, weight_field, "2000")
   expect tab.texts(css(".lane-3 .notice")) == ["Stalled"] and marked_lanes(tab) == ["Firefly 6"]
 }
 
@@ -70,7 +72,7 @@ test "every motor that mounts has the same answer in its row as on its sheet" {
   tab = open_tab("/")
   tab.click("Beetle")
   tab.click("Carpet")
-  enter(tab, "Wheel diameter, mm", "14")
+  enter(tab, wheel_field, "14")
   for shelf in ["offered", "still"] {
     open_shelf(tab, shelf)
     expect marked_rows(tab) == names(tab).sorted().filter(name => sheet_warns(tab, name))
