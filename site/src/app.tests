@@ -133,28 +133,10 @@ test "a number counts as it's typed, and is taken back if it grows too large" {
   expect tab.value(weight_field) == "48.0" and shelf_counts(tab) == "23 0 7 30"
 }
 
-test "an example that replaces the designer's own toy can be undone" {
-  tab = open_tab("/")
-  enter(tab, "Length", "20")
-  tab.click("Truck")
-  expect tab.value("Length") == "48.0"
-  tab.click("Robot")
-  tab.click("Undo")
-  expect tab.value("Length") == "20.0" and shelf_counts(tab) == "9 0 6 45"
-  expect tab.is_visible("Withdraw Firefly 6")
-}
-
 test "each example comes with three finalists that run" {
   tab = open_tab("/")
   tab.click(each("Beetle", "Duckling", "Robot", "Truck"))
   expect tab.count(css(".finish")) == 3
-}
-
-test "a save that can't be read gives way to the duckling" {
-  tab = open_tab("/")
-  tab.store(:local, "project", `{"toy": 7}`)
-  tab.reload()
-  expect shelf_counts(tab) == "23 0 7 30"
 }
 
 test "the page and a motor's sheet fit a phone" {

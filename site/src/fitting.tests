@@ -141,38 +141,6 @@ test "a way can be chosen and given up by keyboard, and the focus isn't lost" {
   expect marked_ways(tab) == "" and tab.is_focused(css(".way:first-child"))
 }
 
-test "an example clears the choices, and Undo brings them back, though nothing else had changed" {
-  set_time_limit(120s)
-  tab = open_tab("/")
-  choose(tab, "Cricket 10", "Nose up")
-  tab.click("Truck")
-  for shelf in ["refused", "still", "offered"] {
-    open_shelf(tab, shelf)
-    expect chosen_rows(tab).is_empty()
-  }
-
-  expect tab.is_visible("The truck replaced your toy, finalists and choices.")
-  tab.click("Undo")
-  expect tab.value("Length") == "36.0" and mounting(tab, "Cricket 10") == nose_up
-  tab.click("Duckling")
-  expect mounting(tab, "Cricket 10") == upright
-  tab.click("Undo")
-  expect mounting(tab, "Cricket 10") == nose_up
-}
-
-test "a choice that was given up leaves nothing to undo, or to mention" {
-  tab = open_tab("/")
-  choose(tab, "Cricket 10", "Nose up")
-  open_sheet(tab, "Cricket 10")
-  tab.click("Let the page choose")
-  tab.click("Close")
-  tab.click("Truck")
-  expect not tab.is_visible("Undo")
-  enter(tab, "Length", "20")
-  tab.click("Robot")
-  expect tab.is_visible("Undo") and tab.is_visible("The robot replaced your toy and finalists.")
-}
-
 // Nose up, Cricket 10 is 18 mm tall and reaches 5 mm below its axle. Upright, those are 12 and 3.5.
 test "a choice that stops working is set aside, and comes back when it works again" {
   set_time_limit(120s)

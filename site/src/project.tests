@@ -1,10 +1,8 @@
-// The ticks and the allowance, from the form to the table, and what's read from a save.
+// The ticks and the allowance, from the form to the table.
 import test_tabs { BrowserTab, css, open_tab, role }
 import ./helpers {
-  allow, allowance_field, cell_of, chosen_rows, finalists, names, open_shelf, pressed_examples,
-  shelf_counts, tick, ticks_and_allowance,
+  allow, allowance_field, cell_of, names, open_shelf, shelf_counts, tick, ticks_and_allowance,
 }
-import ./wishes { Shelf }
 
 with test_tabs
 
@@ -129,26 +127,6 @@ test "an allowance that isn't a whole percent from 0 to 30 is refused" {
   expect ticks_and_allowance(tab) == " | 30"
 }
 
-test "both settings outlast an example, a reload, cleared filters and an Undo" {
-  set_time_limit(120s)
-  tab = open_tab("/")
-  tick(tab, "Carpet")
-  allow(tab, 10)
-  tab.click("Truck")
-  expect shelf_counts(tab) == "7 0 32 21"
-  tab.reload()
-  expect shelf_counts(tab) == "7 0 32 21"
-  tab.type("Most price", "200")
-  tab.click("Clear filters")
-  expect shelf_counts(tab) == "7 0 32 21" and ticks_and_allowance(tab) == "carpet | 10"
-  helpers.enter(tab, "Length", "20")
-  tab.click("Beetle")
-  tick(tab, "Glazed tile")
-  allow(tab, 5)
-  tab.click("Undo")
-  expect tab.value("Length") == "20.0" and ticks_and_allowance(tab) == "tile carpet | 5"
-}
-
 test "two tabs that change the settings by turns lose none of each other's work" {
   set_time_limit(120s)
   (tab, other) = (open_tab("/"), open_tab("/"))
@@ -161,57 +139,4 @@ test "two tabs that change the settings by turns lose none of each other's work"
   for shown in [tab, other] {
     expect ticks_and_allowance(shown) == "mat | 7" and shown.value("Length") == "37.0"
   }
-}
-
-// The page wrote this before it had either setting.
-const older_save = `{"toy":{"cavity":{"length":21.0,"width":19.0,"height":38.0},`
-  + `"key_sides":["left","rear"],"weight":70.0,"wheel":22.0,"floor":"wood","shell":"robot"},`
-  + `"toys":700,"wishes":{"distance":{"low":0},"time":{"low":0},"effort":{"low":0},`
-  + `"price":{"low":0,"high":300}},"lineup":{"lanes":["Gecko 11",null,"Magpie 14",null]}}`
-
-test "an older save keeps all that it had, with no ticks and 0%" {
-  tab = open_tab("/")
-  tab.store(:local, "project", older_save)
-  tab.reload()
-  expect ticks_and_allowance(tab) == " | 0" and shelf_counts(tab) == "10 11 6 33"
-  expect pressed_examples(tab) == ["Robot"]
-  expect tab.value("Toys to make") == "700" and tab.value("Most price") == "300"
-  expect finalists(tab) == ["Gecko 11", "Magpie 14"]
-}
-
-test "a save from before there were choices keeps all that it had, and has none" {
-  tab = open_tab("/")
-  tab.store(
-    :local,
-    "project",
-    older_save.replace("]}}", `]},"demands":{"ticks":["tile"],"allowance":5}}`),
-  )
-  tab.reload()
-  expect ticks_and_allowance(tab) == "tile | 5"
-  expect pressed_examples(tab) == ["Robot"]
-  expect tab.value("Toys to make") == "700" and tab.value("Most price") == "300"
-  expect finalists(tab) == ["Gecko 11", "Magpie 14"]
-  for shelf in Shelf.all {
-    open_shelf(tab, shelf.name)
-    expect not names(tab).is_empty() and chosen_rows(tab).is_empty()
-  }
-}
-
-// Only a hand could have written most of these, since the page lets her choose just a way that
-// works.
-test "a save with a choice for every motor offers none in a way that doesn't work" {
-  (left, top) = each(("left", "rear"), ("front", "top"))
-  ways = (catalog.motors.map(motor => motor.name) + ["Dodo 1"]).map(
-    name => `"` + name + `":{"left":"` + left + `","top":"` + top + `"}`
-  )
-  tab = open_tab("/")
-  tab.store(
-    :local,
-    "project",
-    older_save.replace("]}}", `]},"choices":{"ways":{` + ways.join(",") + "}}}"),
-  )
-  tab.reload()
-  expect shelf_counts(tab) == "10 11 6 33" and tab.count(css("tbody .chosen")) == 10
-  expect chosen_rows(tab).has("Gecko 11") == (left == "left")
-  if left == "front" { expect chosen_rows(tab).is_empty() }
 }

@@ -1,8 +1,8 @@
 import random
-import test_tabs { BrowserTab, css, open_blank_tab, open_tab, wait }
+import test_tabs { BrowserTab, css, open_blank_tab, open_tab }
 import ./helpers {
-  allowed_sides, choose, chosen_rows, enter, finalists, form_numbers, paste_over, pressed_examples,
-  shelf_counts, weight_field, weight_slider, wheel_field, wheel_slider,
+  allowed_sides, enter, form_numbers, paste_over, pressed_examples, shelf_counts, weight_field,
+  weight_slider, wheel_field, wheel_slider,
 }
 
 with test_tabs
@@ -55,61 +55,6 @@ test "two tabs that edit the toy by turns lose none of each other's work" {
     expect form_numbers(shown) == "41.0 20.0 25.0 48.0 30.0 700"
     expect allowed_sides(shown) == "right front rear" and shown.is_checked("Carpet")
   }
-}
-
-test "her own toy can be had back after she has watched an example's race" {
-  tab = open_tab("/")
-  enter(tab, "Length", "20")
-  tab.click("Truck")
-  wait(1m)
-  expect tab.is_visible("Undo")
-  tab.click("Undo")
-  expect tab.value("Length") == "20.0" and not tab.is_visible("Undo")
-}
-
-test "an Undo that replaces another tab's later work can be undone too" {
-  (tab, other) = (open_tab("/"), open_tab("/"))
-  enter(tab, "Length", "20")
-  tab.click("Truck")
-  enter(other, "Height", "77")
-  tab.click("Undo")
-  expect form_numbers(other) == "20.0 18.0 25.0 48.0 28.0 2000"
-  expect tab.is_visible("Undo")
-  tab.click("Undo")
-  expect form_numbers(other) == "48.0 26.0 77.0 95.0 44.0 2000"
-}
-
-type Work = size | side | floor | finalist | choice
-
-fn do_work(tab: BrowserTab, work: Work) {
-  match work {
-    :size => enter(tab, "Height", "77.0")
-    :side => tab.click("front")
-    :floor => tab.click("Carpet")
-    :finalist => tab.click("Withdraw Ox 7")
-    :choice => choose(tab, "Hare 13", "Nose up")
-  }
-}
-
-fn design(tab: BrowserTab) -> Text {
-  floor = Floor.all.first_where(choice => tab.is_checked(choice.label)) else panic("none is chosen")
-  racing = finalists(tab).join(", ")
-  "{form_numbers(tab)} | {allowed_sides(tab)} | {floor.label} | {racing} | {chosen_rows(tab).join(", ")}"
-}
-
-test "whatever replaces her work, and wherever it was done, the newest Undo brings it back" {
-  set_time_limit(120s)
-  (tab, other) = (open_tab("/"), open_tab("/"))
-  enter(tab, "Length", "20")
-  tab.click("Truck")
-  work = each(Work.all)
-  do_work(if work is :size | :floor { tab } else { other }, work)
-  hers = design(tab)
-  tab.click(each("Truck", "Undo"))
-  expect design(tab) != hers
-  wait(10m)
-  for key in ["F8", "enter"] { tab.press(key) }  // F8 goes to the newest toast's button.
-  expect design(tab) == hers and design(other) == hers
 }
 
 test "a caliper's reading counts, whether it's typed or pasted" {

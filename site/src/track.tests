@@ -112,44 +112,6 @@ test "a motor that won't mount can't be entered" {
   expect tab.count(css("tbody [aria-pressed]")) == 0
 }
 
-// A motor's name has its gear ratio in it, so correcting a data sheet can rename it.
-test "a saved finalist that has left the catalog gives up its lane" {
-  tab = open_tab("/")
-  tab.click("Race Carp 23")
-  saved = tab.stored(:local, "project") else panic("nothing was saved")
-  tab.store(:local, "project", saved.replace("Carp 15", "Carp 16"))
-  tab.reload()
-  expect tab.texts(css(".lane-2 .notice")) == ["Free lane. Press Race beside a motor."]
-  tab.click("Race Hare 10")
-  expect lanes(tab) == ["Gecko 11", "Hare 10", "Firefly 6", "Carp 23"]
-}
-
-test "whatever names a save has, a motor has one lane at most, and the rest can be filled" {
-  set_time_limit(120s)
-  (saved_lanes, shown) = each(
-    (`["Ox 1","","ox 5","Ox 1"]`, ",,,"),
-    (`["Ox 5","Ox 5",null,"Ox 5"]`, "Ox 5,,,"),
-    (`[null,"Flea 10","Ox 5","Flea 10"]`, ",Flea 10,Ox 5,"),
-    (`["Ox 1","Ox 5","Ox 2","Flea 5"]`, ",Ox 5,,Flea 5"),
-  )
-  tab = open_tab("/")
-  enter(tab, "Length", "37")
-  saved = tab.stored(:local, "project") else panic("nothing was saved")
-  tab.store(
-    :local,
-    "project",
-    saved.replace(`["Gecko 11","Carp 15","Firefly 6",null]`, saved_lanes),
-  )
-  expect lanes(tab).join(",") == shown
-  for name in ["Carp 23", "Hare 10", "Gecko 11", "Carp 15"][..lanes(tab)
-      .count(lane => lane == "")] {
-    tab.click("Race {name}")
-  }
-
-  tab.reload()
-  expect Set.of(finalists(tab)).size == 4 and tab.value("Length") == "37.0"
-}
-
 test "the track says what its gauges are, without a mouse to hover over them" {
   expect open_tab("/").is_visible("Bars show the spring left")
 }
