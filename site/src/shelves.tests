@@ -1,4 +1,3 @@
-// These set the table beside the trials, whose rules are proved, and write each figure out afresh.
 import test_tabs { css, open_tab, role }
 import ./examples { Example }
 import ./helpers { enter, names, open_shelf, row_of, wheel_field }
@@ -41,6 +40,7 @@ fn wanted_figures(trial: Trial, toys: Int) -> Text {
   "{mark}{verdict} | {run} | {works.key_torque} mN·m | {works.turns} turns | ¥{trial.per_toy} | {order}"
 }
 
+// This sets the table beside the trials, whose rules are proved, and writes each figure out afresh.
 test "every motor is on its own shelf, with its own verdict and figures" {
   set_time_limit(120s)
   duckling = Example.duckling.toy()
@@ -79,4 +79,38 @@ test "sorting by verdict puts the clean starts before the wheelspins" {
   verdicts = tab.texts(css("tbody .badge"))
   expect verdicts == verdicts.sorted()
   expect verdicts.first() == "Clean start" and verdicts.last() == "Wheelspin"
+}
+
+test "each column sorts by its own figure" {
+  (heading, least) = each(
+    ("Time", ["Sparrow 5", "Firefly 6"]),
+    ("Winding", ["Flea 5", "Cricket 4"]),
+    ("Per toy", ["Flea 5", "Cricket 6"]),
+    ("Order", ["Flea 5", "Cricket 6"]),
+  )
+  tab = open_tab("/")
+  tab.click(role(:button, heading))
+  expect names(tab)[..2].join(", ") == least.join(", ")
+}
+
+test "a weak motor is marked as stalled, and a refused one says why" {
+  tab = open_tab("/")
+  open_shelf(tab, "still")
+  expect tab.texts(css("tbody .badge")) == List.filled(7, Text("Stalled"))
+  open_shelf(tab, "refused")
+  expect names(tab).size == 30
+  expect row_of(tab, "Ox 5").starts_with("42 × 24 × 28 mm | Too big | – | –")
+  expect row_of(tab, "Flea 6").starts_with("14 × 8 × 10 mm | Key on the wrong side")
+  expect row_of(tab, "Carp 18").starts_with("36 × 17 × 20 mm | Scrapes the floor")
+}
+
+test "an order follows the minimum and the breaks" {
+  (toys, prices) = each(
+    ("100", "¥6.25 | 400 spare | ¥625.00 | minimum 500 × ¥1.25"),
+    ("1999", "¥1.25 | ¥2,498.75 | 1,999 × ¥1.25"),
+    ("10,000", "¥0.92 | ¥9,200.00 | 10,000 × ¥0.92"),
+  )
+  tab = open_tab("/")
+  enter(tab, "Toys to make", toys)
+  expect row_of(tab, "Firefly 9").ends_with(prices)
 }

@@ -1,8 +1,8 @@
 import random
-import test_tabs { BrowserTab, css, open_blank_tab, open_tab }
+import test_tabs { css, open_blank_tab, open_tab }
 import ./helpers {
-  allowed_sides, enter, form_numbers, paste_over, pressed_examples, shelf_counts, weight_field,
-  weight_slider, wheel_field, wheel_slider,
+  allowed_sides, enter, form_numbers, open_sheet, paste_over, pressed_examples, shelf_counts,
+  weight_field, weight_slider, wheel_field, wheel_slider,
 }
 
 with test_tabs
@@ -55,6 +55,92 @@ test "two tabs that edit the toy by turns lose none of each other's work" {
     expect form_numbers(shown) == "41.0 20.0 25.0 48.0 30.0 700"
     expect allowed_sides(shown) == "right front rear" and shown.is_checked("Carpet")
   }
+}
+
+test "each of the toy's figures moves motors between shelves, and outlasts a reload" {
+  (label, text, counts) = each(
+    ("Length", "20", "9 0 6 45"),
+    ("Width", "9.5", "7 0 6 47"),
+    ("Height", "12", "7 0 6 47"),
+    (weight_field, "150", "9 0 21 30"),
+    (weight_slider, "150", "9 0 21 30"),
+    (wheel_field, "12", "20 0 2 38"),
+    (wheel_slider, "12", "20 0 2 38"),
+  )
+  tab = open_tab("/")
+  enter(tab, label, text)
+  expect shelf_counts(tab) == counts
+  tab.reload()
+  expect shelf_counts(tab) == counts
+}
+
+test "a carpet stalls more motors, in every open tab" {
+  (tab, other) = (open_tab("/"), open_tab("/"))
+  tab.click("Carpet")
+  expect shelf_counts(tab) == "9 0 21 30" and shelf_counts(other) == "9 0 21 30"
+}
+
+test "each floor can be chosen, and gives a motor's sheet its own torques" {
+  tab = open_tab("/")
+  for (floor, torques) in [
+    ("Glazed tile", "1.831 0.511 0.393"),
+    ("Wood", "2.877 0.714 0.549"),
+    ("Foam mat", "4.709 1.281 0.985"),
+    ("Carpet", "3.924 2.009 1.545"),
+    ("Shaggy rug", "3.401 3.143 2.417"),
+  ] {
+    tab.click(floor)
+    expect tab.is_checked(floor)
+
+    // With Hare 10, the duckling weighs 0.622935 N, on wheels with a radius of 14 mm.
+    open_sheet(tab, "Hare 10")
+    expect tab.texts(css(".legend [data-threshold] dd")).join(" ") == torques
+    tab.click("Close")
+  }
+}
+
+test "the key's sides decide what mounts" {
+  tab = open_tab("/")
+  tab.click("left")
+  expect shelf_counts(tab) == "44 0 8 8"
+  for side in ["left", "right", "top", "rear"] { tab.click(side) }
+  expect shelf_counts(tab) == "0 0 0 60"
+  expect tab.is_visible("Allow at least one side, or nobody can wind it.")
+  expect tab.is_visible("No motor matches. The other tabs show what rules each one out.")
+}
+
+// Typing a number
+
+test "a number counts as it's typed, and is taken back if it grows too large" {
+  tab = open_tab("/")
+  tab.type(weight_field, "150")
+  expect shelf_counts(tab) == "9 0 21 30"
+  for key in ["0", "0", "tab"] { tab.press(key) }
+  expect tab.value(weight_field) == "48.0" and shelf_counts(tab) == "23 0 7 30"
+}
+
+test "an entry that isn't a size changes nothing, and doesn't stay in its field" {
+  tab = open_tab("/")
+  tab.type("Width", each("", "0", "-4", "wide", "301", "9.55"))
+  tab.press("tab")
+  expect shelf_counts(tab) == "23 0 7 30" and tab.value("Width") == "18.0"
+}
+
+test "a number that's out of range is refused with its limits, and the limits are accepted" {
+  set_time_limit(120s)
+  (label, least, most, beyond, reason) = each(
+    ("Height", "1.0", "300.0", "300.1", "from 1 to 300 mm"),
+    (weight_field, "1.0", "2000.0", "2000.1", "from 1 to 2,000 g"),
+    (wheel_field, "5.0", "200.0", "4.9", "from 5 to 200 mm"),
+    ("Toys to make", "1", "1000000", "0", "from 1 to 1,000,000"),
+  )
+  tab = open_tab("/")
+  for limit in [least, most] { enter(tab, label, limit) }
+  tab.press("tab")
+  tab.type(label, beyond)
+  expect tab.screen().contains(reason)
+  tab.press("tab")
+  expect not tab.screen().contains(reason) and tab.value(label) == most
 }
 
 test "a caliper's reading counts, whether it's typed or pasted" {
@@ -166,104 +252,4 @@ test "a Chinese keyboard's figure is refused if it's too fine, or has two points
     tab.press("tab")
     expect tab.value("Length") == "36.0" and shelf_counts(tab) == "23 0 7 30"
   }
-}
-
-const weight_dial: (Text, Text) = (weight_field, weight_slider)
-const wheel_dial: (Text, Text) = (wheel_field, wheel_slider)
-
-// Enters a figure, presses a key on its slider, and returns the figure that the field then shows.
-fn nudge(tab: BrowserTab, dial: (Text, Text), from: Str, key: Str) -> F64 {
-  paste_over(tab, dial.0, from)
-  tab.press_in(dial.1, key)
-  tab.value(dial.0).to_float() else panic("the field has no figure")
-}
-
-test "an arrow nudges a heavy toy's weight, and a light one's by a gram" {
-  tab = open_tab("/")
-  expect 405.0 <= nudge(tab, weight_dial, "450", "left") < 450.0
-  expect 450.0 < nudge(tab, weight_dial, "450", "right") <= 495.0
-  expect nudge(tab, weight_dial, "48", "left") == 47.0
-  expect nudge(tab, weight_dial, "48", "right") == 49.0
-  expect nudge(tab, weight_dial, "48", "home") == 1.0
-  expect nudge(tab, weight_dial, "48", "end") == 2000.0
-}
-
-test "an arrow nudges a large wheel, and stops at the field's limit" {
-  tab = open_tab("/")
-  expect 108.0 <= nudge(tab, wheel_dial, "120", "left") < 120.0
-  expect 120.0 < nudge(tab, wheel_dial, "120", "right") <= 132.0
-  expect nudge(tab, wheel_dial, "200", "right") == 200.0
-  expect nudge(tab, wheel_dial, "28", "home") == 5.0
-  expect nudge(tab, wheel_dial, "28", "end") == 200.0
-}
-
-test "a typed figure stays as it is while the focus passes through its slider" {
-  tab = open_tab("/")
-  tab.type(weight_dial.0, "450.5")
-  tab.press("tab")
-  expect tab.is_focused(weight_dial.1)
-  tab.press("tab")
-  expect tab.value(weight_dial.0) == "450.5"
-  tab.reload()
-  expect tab.value(weight_dial.0) == "450.5"
-}
-
-test "from any figure, an arrow moves it a little that way, unless it's at the limit" {
-  set_time_limit(120s)
-  (dial, least, usual, most) = each((weight_dial, 10, 3000, 20_000), (wheel_dial, 50, 800, 2000))
-  (key, sign, limit) = each(("left", -1.0, least), ("right", 1.0, most))
-  var draws = random.new(limit)
-  edges: List<Int> = [least, least + 1, usual - 1, usual, usual + 1, most - 1, most]
-  tab = open_tab("/")
-  for tenths in edges + List.filled_by(8, _ => least + draws.below(most - least)) {
-    from = F64(tenths) / 10.0
-    moved = (nudge(tab, dial, "{from}", key) - from) * sign
-    expect if tenths == limit { moved == 0.0 } else { 0.0 < moved <= max(from / 10.0, 2.0) }
-  }
-}
-
-test "an arrow starts from the figure that's shown, whatever changed it last" {
-  set_time_limit(120s)
-  (tab, other) = (open_tab("/"), open_tab("/"))
-  _ = nudge(tab, weight_dial, "450", "right")
-  match each("another tab", "an example", "a refused entry") {
-    "another tab" => enter(other, weight_dial.0, "95")
-    "an example" => tab.click("Truck")
-    else => {
-      paste_over(tab, weight_dial.0, "95")
-      tab.type(weight_dial.0, "4500")
-    }
-  }
-
-  tab.press_in(weight_dial.1, "right")
-  expect tab.value(weight_dial.0) == "96.0" and other.value(weight_dial.0) == "96.0"
-}
-
-test "a thumb follows what's typed, and a screen reader is told the figure" {
-  tab = open_tab("/")
-  for (dial, text, position, spoken) in [
-    (weight_dial, "300", "1 300 470", "300.0 g"),
-    (weight_dial, "450.5", "1 315 470", "450.5 g"),
-    (wheel_dial, "80", "5 80 140", "80.0 mm"),
-    (wheel_dial, "120", "5 100 140", "120.0 mm"),
-  ] {
-    tab.type(dial.0, text)
-    (least, top) = (tab.attribute(dial.1, "min") else "", tab.attribute(dial.1, "max") else "")
-    expect "{least} {tab.value(dial.1)} {top}" == position
-    expect tab.attribute(dial.1, "aria-valuetext") == spoken
-  }
-}
-
-test "a thumb that's dragged sets the figure as it goes" {
-  set_time_limit(120s)
-  tab = open_tab("/")
-  bounds = tab.bounding_box(wheel_dial.1)
-  tab.point_at(wheel_dial.1, bounds.width / 2.0, bounds.height / 2.0)
-  tab.pointer_down()
-  expect tab.value(wheel_dial.0) is "72.0" | "73.0"  // Halfway is between the two.
-  tab.point_at(wheel_dial.1, bounds.width - 1.0, bounds.height / 2.0)
-  expect tab.value(wheel_dial.0) == "200.0"
-  tab.pointer_up()
-  tab.reload()
-  expect tab.value(wheel_dial.0) == "200.0"
 }

@@ -13,6 +13,12 @@ test "each finalist's flag stands at its distance on the ruler" {
   expect left_of(tab, ".lane-3 .finish").is_near(35.5, 0.1)
 }
 
+test "each example comes with three finalists that run" {
+  tab = open_tab("/")
+  tab.click(each("Beetle", "Duckling", "Robot", "Truck"))
+  expect tab.count(css(".finish")) == 3
+}
+
 test "a motor is entered and withdrawn, and the others keep their lanes" {
   tab = open_tab("/")
   tab.click("Withdraw Carp 15")

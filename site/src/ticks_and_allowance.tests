@@ -1,7 +1,8 @@
 // The ticks and the allowance, from the form to the table.
 import test_tabs { BrowserTab, css, open_tab, role }
 import ./helpers {
-  allow, allowance_field, cell_of, names, open_shelf, shelf_counts, tick, ticks_and_allowance,
+  allow, allowance_field, cell_of, enter, names, open_shelf, shelf_counts, tick,
+  ticks_and_allowance,
 }
 
 with test_tabs
@@ -133,7 +134,7 @@ test "two tabs that change the settings by turns lose none of each other's work"
   tick(tab, "Carpet")
   allow(other, 10)
   tick(other, "Foam mat")
-  helpers.enter(tab, "Length", "37.0")
+  enter(tab, "Length", "37.0")
   allow(tab, 7)
   tick(other, "Carpet")
   for shown in [tab, other] {
