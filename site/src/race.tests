@@ -1,5 +1,5 @@
 import test_tabs { BrowserTab, css, open_tab, wait }
-import ./helpers { allow, enter, left_of, tick, weight_field }
+import ./helpers { allow, allowance_field, enter, left_of, tick, weight_field }
 
 with test_tabs
 
@@ -83,4 +83,23 @@ test "the race is called back when its springs change, but not for the other tri
   tab.type("Race time", "10")
   allow(tab, 20)
   expect clock(tab) == 0.0
+}
+
+test "a reload keeps the allowance, but not the springs' switch or the speed" {
+  tab = open_tab("/")
+  allow(tab, 10)
+  for control in ["Race the weak springs", "10×"] { tab.click(control) }
+  expect tab.texts(css(".lane-1 .finish")) == ["10.67 m in 28.5 s"]
+  tab.reload()
+  expect tab.value(allowance_field) == "10" and not tab.is_checked("Race the weak springs")
+  expect tab.texts(css("[aria-label='Playback speed'] [aria-pressed=true]")) == ["3×"]
+  expect tab.texts(css(".lane-1 .finish")) == ["10.68 m in 26.8 s"]
+}
+
+test "a long run spaces every lane's dots further apart in time" {
+  tab = open_tab("/")
+  tab.click("Race Carp 23")
+  expect tab.texts(css(".lane-4 .finish")) == ["18.53 m in 70.5 s"]
+  expect tab.is_visible("A dot for every 2 s")
+  expect tab.count(css(".lane-4 .footprint")) == 35 and tab.count(css(".lane-1 .footprint")) == 13
 }

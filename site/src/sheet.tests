@@ -159,3 +159,13 @@ test "a key underneath is drawn to just below the toy" {
   outline = tab.attribute(css("[data-viewpoint=side] .key"), "d") else panic("there's no key")
   expect outline.cut('c').0 == "M0 -0.6H10"
 }
+
+test "a refused motor's sheet has its mounting and its price, but no run" {
+  tab = open_tab("/")
+  open_sheet(tab, "Ox 5")
+  expect tab.texts(css("dialog h3")) == ["How it mounts", "How it runs", "What it costs"]
+  expect tab.count(css(".results svg")) == 0 and not tab.is_visible("Race Ox 5")
+  expect tab.texts(css(".story"))
+    == ["There's no run to estimate, since none of its orientations works in this toy."]
+  expect tab.texts(css(".order")) == ["Your order is 2,000 × ¥4.33 = ¥8,660.00."]
+}

@@ -1,6 +1,6 @@
 import test_tabs { css, open_tab, role }
 import ./examples { Example }
-import ./helpers { enter, names, open_shelf, row_of, wheel_field }
+import ./helpers { enter, names, open_shelf, row_of, shelf_counts, wheel_field }
 import ./toy { Toy }
 import ./trial { Outcome, try_motor }
 
@@ -113,4 +113,28 @@ test "an order follows the minimum and the breaks" {
   tab = open_tab("/")
   enter(tab, "Toys to make", toys)
   expect row_of(tab, "Firefly 9").ends_with(prices)
+}
+
+test "a shelf with no motors says why" {
+  tab = open_tab("/")
+  open_shelf(tab, "filtered")
+  expect tab.is_visible("Your filters aren't hiding any motor.")
+  tab.click("Beetle")
+  open_shelf(tab, "still")
+  expect tab.is_visible("No motor stalls or spins in place.")
+  for control in ["Truck", "top", "front", "rear"] { tab.click(control) }
+  open_shelf(tab, "refused")
+  expect shelf_counts(tab) == "19 0 41 0"
+  expect tab.is_visible("Every motor can be mounted in this toy.")
+}
+
+test "a sort carries over to another shelf, where it can be changed" {
+  tab = open_tab("/")
+  tab.click(role(:button, "Per toy"))
+  open_shelf(tab, "still")
+  expect names(tab).join(", ")
+    == "Flea 13, Flea 21, Flea 10, Cricket 16, Cricket 21, Firefly 22, Minnow 21"
+  tab.click(role(:button, "Motor"))
+  expect names(tab).join(", ")
+    == "Cricket 16, Cricket 21, Firefly 22, Flea 10, Flea 13, Flea 21, Minnow 21"
 }

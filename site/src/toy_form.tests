@@ -1,8 +1,8 @@
 import random
 import test_tabs { css, open_blank_tab, open_tab }
 import ./helpers {
-  allowed_sides, enter, form_numbers, open_sheet, paste_over, pressed_examples, shelf_counts,
-  weight_field, weight_slider, wheel_field, wheel_slider,
+  allowance_field, allowed_sides, enter, form_numbers, open_sheet, paste_over, pressed_examples,
+  shelf_counts, weight_field, weight_slider, wheel_field, wheel_slider,
 }
 
 with test_tabs
@@ -117,6 +117,19 @@ test "a number counts as it's typed, and is taken back if it grows too large" {
   expect shelf_counts(tab) == "9 0 21 30"
   for key in ["0", "0", "tab"] { tab.press(key) }
   expect tab.value(weight_field) == "48.0" and shelf_counts(tab) == "23 0 7 30"
+}
+
+test "a field shows just what was typed, until its own number changes" {
+  tab = open_tab("/")
+  fields = ["Width", "Toys to make", allowance_field]
+  for at, text in ["12.50", "1,500", "05"] { tab.type(fields[at], text) }
+  tab.click("Carpet")
+  expect fields.map(label => tab.value(label)) == ["12.50", "1,500", "05"]
+  expect shelf_counts(tab) == "3 0 15 42"
+  tab.click("Truck")
+  expect fields.map(label => tab.value(label)) == ["26.0", "1,500", "05"]
+  tab.reload()
+  expect fields.map(label => tab.value(label)) == ["26.0", "1500", "5"]
 }
 
 test "an entry that isn't a size changes nothing, and doesn't stay in its field" {

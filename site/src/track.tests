@@ -118,6 +118,18 @@ test "a motor that won't mount can't be entered" {
   expect tab.count(css("tbody [aria-pressed]")) == 0
 }
 
+test "a finalist that no longer mounts can still be withdrawn from its row" {
+  tab = open_tab("/")
+  enter(tab, "Width", "16")
+  expect shelf_counts(tab) == "20 0 7 33"
+  open_shelf(tab, "refused")
+  buttons = css("tbody [aria-pressed]")
+  expect tab.texts(buttons) == ["Lane 2"]
+  tab.click("Race Carp 15")
+  expect tab.count(buttons) == 0
+  expect tab.texts(css(".lane-2 .notice")) == ["Free lane. Press Race beside a motor."]
+}
+
 test "the track says what its gauges are, without a mouse to hover over them" {
   expect open_tab("/").is_visible("Bars show the spring left")
 }

@@ -118,6 +118,20 @@ test "an Undo outlasts reloads until it's used, and brings back just the design"
   expect tab.value("Length") == "40.0" and undos_on_offer(tab) == 0
 }
 
+test "an Undo that replaces her later work offers that back, after a reload and again" {
+  tab = open_tab("/")
+  notice = "Going back replaced your other toy and finalists."
+  enter(tab, "Length", "40")
+  tab.click("Truck")
+  enter(tab, "Height", "33")
+  tab.click("Undo")
+  tab.reload()
+  expect tab.value("Length") == "40.0" and undos_on_offer(tab) == 1 and tab.is_visible(notice)
+  tab.click("Undo")
+  expect tab.value("Length") == "48.0" and tab.value("Height") == "33.0"
+  expect undos_on_offer(tab) == 1 and tab.is_visible(notice)
+}
+
 test "an Undo that was dismissed doesn't come back" {
   tab = open_tab("/")
   expect undos_on_offer(tab) == 0
