@@ -3,11 +3,11 @@ import icons { Icon }
 import ./demands { Allowance }
 import ./dial { Dial }
 import ./examples { Example }
-import ./geometry { Block, Mm }
+import ./geometry { Block }
 import ./pricing { Quantity }
 import ./project { set_toy }
-import ./toy { Floor, Grams, KeySide, Toy, possible_key_sides }
-import ./typed { TypedDiameter, TypedLength, TypedWeight }
+import ./toy { Floor, KeySide, Toy, possible_key_sides }
+import ./typed { Typed, TypedDiameter, TypedLength, TypedWeight }
 
 data Figures {
   length: TypedLength,
@@ -19,17 +19,17 @@ data Figures {
 
 fn Figures.new(toy: Toy) -> Figures {
   Figures {
-    length: TypedLength { figure: toy.cavity.length },
-    width: TypedLength { figure: toy.cavity.width },
-    height: TypedLength { figure: toy.cavity.height },
-    weight: TypedWeight { figure: toy.weight },
-    wheel: TypedDiameter { figure: toy.wheel },
+    length: Typed { tenths: toy.cavity.length.units },
+    width: Typed { tenths: toy.cavity.width.units },
+    height: Typed { tenths: toy.cavity.height.units },
+    weight: Typed { tenths: toy.weight.units },
+    wheel: Typed { tenths: toy.wheel.units },
   }
 }
 
 fn Figures.save(self) {
-  cavity = Block { length: @length.figure, width: @width.figure, height: @height.figure }
-  set_toy(Toy { ..project.toy, cavity, weight: @weight.figure, wheel: @wheel.figure })
+  cavity = Block { length: @length.mm(), width: @width.mm(), height: @height.mm() }
+  set_toy(Toy { ..project.toy, cavity, weight: @weight.grams(), wheel: @wheel.mm() })
 }
 
 // A number takes effect as it's typed. If it waited for the focus to leave, the table would shift
@@ -66,7 +66,7 @@ pub view ToyForm(toy: Toy, toys: Quantity) {
         aria-valuetext="{toy.weight} g"
         dial={:weight}
         tenths={toy.weight.units}
-        on.slide={@draft.weight.figure = Grams(value)}
+        on.slide={@draft.weight = Typed { tenths: value * 10 }}
       />
     </div>
     <div class="dial" on.input={@draft.save()}>
@@ -78,7 +78,7 @@ pub view ToyForm(toy: Toy, toys: Quantity) {
         aria-valuetext="{toy.wheel} mm"
         dial={:wheel}
         tenths={toy.wheel.units}
-        on.slide={@draft.wheel.figure = Mm(value)}
+        on.slide={@draft.wheel = Typed { tenths: value * 10 }}
       />
     </div>
     <Floors chosen={toy.floor}/>

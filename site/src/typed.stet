@@ -1,32 +1,25 @@
-// The toy's figures as they're typed. A field that's tied to a plain Decimal(1) refuses 12.50, so
-// these types read their own text. Decimal's `read` allows any number of zeros, and never rounds.
+// A size or a weight as it's typed. A field that's tied to a plain Decimal(1) refuses 12.50, so
+// this type reads its own text. Decimal's `read` allows any number of zeros, and never rounds.
 import unicode
 import ./geometry { Length, Mm }
 import ./toy { Diameter, Grams, Weight }
 
-pub data TypedLength { figure: Length }
-pub data TypedWeight { figure: Weight }
-pub data TypedDiameter { figure: Diameter }
+type Figure = Decimal(1)
 
-pub TypedLength is Shown, FromText {
-  fn text(self) -> Text { "{@figure}" }
-  fn read(text: Str) -> TypedLength? {
-    TypedLength { figure: try Length.of(try Mm.read(try respell(text))) }
-  }
-}
+pub data Typed { tenths: Int }
 
-pub TypedWeight is Shown, FromText {
-  fn text(self) -> Text { "{@figure}" }
-  fn read(text: Str) -> TypedWeight? {
-    TypedWeight { figure: try Weight.of(try Grams.read(try respell(text))) }
-  }
-}
+// A field takes its limits from the type that it's tied to, so each set of limits has a name.
+pub type TypedLength = Typed where Length.of(it.mm()) is not none
+pub type TypedWeight = Typed where Weight.of(it.grams()) is not none
+pub type TypedDiameter = Typed where Diameter.of(it.mm()) is not none
 
-pub TypedDiameter is Shown, FromText {
-  fn text(self) -> Text { "{@figure}" }
-  fn read(text: Str) -> TypedDiameter? {
-    TypedDiameter { figure: try Diameter.of(try Mm.read(try respell(text))) }
-  }
+pub fn Typed.mm(self) -> Mm { Mm.units(@tenths) }
+
+pub fn Typed.grams(self) -> Grams { Grams.units(@tenths) }
+
+pub Typed is Shown, FromText {
+  fn text(self) -> Text { "{Figure.units(@tenths)}" }
+  fn read(text: Str) -> Typed? { Typed { tenths: (try Figure.read(try respell(text))).units } }
 }
 
 const digits = ascii_set("0123456789")

@@ -43,11 +43,8 @@ test "every keyboard's point is read just as a plain one is, wherever it's put" 
 
 // What a size, the weight and the wheel would each make of `text`, in tenths.
 fn units_in(text: Str) -> List<Int?> {
-  [
-    TypedLength.read(text)?.figure.units,
-    TypedWeight.read(text)?.figure.units,
-    TypedDiameter.read(text)?.figure.units,
-  ]
+  typed = Typed.read(text) else return [none, none, none]
+  [TypedLength.of(typed)?.tenths, TypedWeight.of(typed)?.tenths, TypedDiameter.of(typed)?.tenths]
 }
 
 fn within(tenths: Int, least: Int, most: Int) -> Int? {
