@@ -4,7 +4,6 @@ import widgets/toasts
 import widgets/tooltips
 import ./filters { Filters }
 import ./method { Method }
-import ./project
 import ./sheet { Sheet }
 import ./shelves { Shelves }
 import ./touch { steady_sliders }
@@ -22,7 +21,7 @@ view Page() {
     <Tray/>
   </header>
   <main class="bench" on.mount={steady_sliders(element)}>
-    <div class="panel sidebar"><ToyForm toy={project.toy} toys={project.toys}/></div>
+    <div class="panel sidebar"><ToyForm/></div>
     <section class="panel" aria-label="Track"><Track/></section>
     <section class="panel" aria-label="Catalog">
       <Filters/>

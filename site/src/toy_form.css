@@ -3,22 +3,22 @@
 .segmented button { flex: 1; padding-inline: 0.4rem; }
 
 fieldset { display: grid; gap: 0.3rem; min-width: 0; margin: 0; padding: 0; border: 0; }
-legend, .dial label { font-size: 0.85rem; font-weight: 600; }
+legend, .entry label { font-size: 0.85rem; font-weight: 600; }
 legend { margin-bottom: 0.35rem; padding: 0; }
 input[inputmode] { width: 100%; min-width: 0; text-align: end; font-variant-numeric: tabular-nums; }
 .cavity input { font-size: 0.9rem; }
 input:invalid { border-color: var(--stop); outline-color: var(--stop); }
 
 /* The limits float over the form while an entry is wrong, so that nothing moves when they go. */
-fieldset, .dial { position: relative; }
+fieldset, .entry { position: relative; }
 .limits { position: absolute; top: 100%; right: 0; z-index: 1; display: none; margin-top: 0.25rem; padding: 0.2rem 0.6rem; border-radius: 0.4rem; background: #a8301f; color: white; }
-:is(fieldset, .dial):has([inputmode]:invalid) .limits { display: block; }
+:is(fieldset, .entry):has([inputmode]:invalid) .limits { display: block; }
 
 .cavity { display: grid; grid-template-columns: repeat(3, 1fr); gap: 0.4rem; }
 .cavity label { gap: 0.15rem; color: var(--muted-foreground); font-size: 0.75rem; font-weight: 400; }
 
-.dial { display: grid; grid-template-columns: 1fr 5.6rem; gap: 0.2rem 0.5rem; align-items: center; }
-.dial [type="range"] { grid-column: 1 / -1; width: 100%; margin: 0; }
+.entry { display: grid; grid-template-columns: 1fr 5.6rem; gap: 0.2rem 0.5rem; align-items: center; }
+.entry [type="range"] { grid-column: 1 / -1; width: 100%; margin: 0; }
 
 .choices { display: grid; grid-template-columns: repeat(5, 1fr); gap: 0.25rem; }
 

@@ -1,109 +1,74 @@
-// The panel in which the designer describes her toy.
+// The panel in which the designer describes her toy. Each part reads the project, and writes to it.
 import icons { Icon }
 import ./demands { Allowance }
 import ./dial { Dial }
 import ./examples { Example }
-import ./geometry { Block }
+import ./geometry { Block, Mm }
 import ./pricing { Quantity }
 import ./project { set_toy }
-import ./toy { Floor, KeySide, Toy, possible_key_sides }
+import ./toy { Floor, Grams, KeySide, Toy, possible_key_sides }
 import ./typed { Typed, TypedDiameter, TypedLength, TypedWeight }
 
-data Figures {
+data Numbers {
   length: TypedLength,
   width: TypedLength,
   height: TypedLength,
   weight: TypedWeight,
   wheel: TypedDiameter,
+  allowance: Allowance,
+  toys: Quantity,
 }
 
-fn Figures.new(toy: Toy) -> Figures {
-  Figures {
-    length: Typed { tenths: toy.cavity.length.units },
-    width: Typed { tenths: toy.cavity.width.units },
-    height: Typed { tenths: toy.cavity.height.units },
-    weight: Typed { tenths: toy.weight.units },
-    wheel: Typed { tenths: toy.wheel.units },
+live saved_numbers = Numbers {
+  length: Typed { tenths: project.toy.cavity.length.units },
+  width: Typed { tenths: project.toy.cavity.width.units },
+  height: Typed { tenths: project.toy.cavity.height.units },
+  weight: Typed { tenths: project.toy.weight.units },
+  wheel: Typed { tenths: project.toy.wheel.units },
+  allowance: project.demands.allowance,
+  toys: project.toys,
+}
+
+// A field keeps half-typed text only if it's tied to a var, so each is tied to its number here.
+// That's saved at every key. If it waited for the focus to leave, the table would shift under the
+// click that took the focus.
+var draft = @saved_numbers
+
+// A slider, an example, an Undo or another tab may change a number too.
+task follow_project {
+  restart on @saved_numbers
+
+  @draft = @saved_numbers
+}
+
+fn save_measurements() {
+  cavity = Block {
+    length: @draft.length.mm(),
+    width: @draft.width.mm(),
+    height: @draft.height.mm(),
   }
+
+  set_toy(Toy { ..project.toy, cavity, weight: @draft.weight.grams(), wheel: @draft.wheel.mm() })
 }
 
-fn Figures.save(self) {
-  cavity = Block { length: @length.mm(), width: @width.mm(), height: @height.mm() }
-  set_toy(Toy { ..project.toy, cavity, weight: @weight.grams(), wheel: @wheel.mm() })
-}
-
-// A number takes effect as it's typed. If it waited for the focus to leave, the table would shift
-// under the click that took the focus.
-pub view ToyForm(toy: Toy, toys: Quantity) {
-  var draft = Figures(toy)
-  var draft_toys = toys
-
-  task follow_project {
-    restart on toy, toys
-
-    (@draft, @draft_toys) = (Figures(toy), toys)
-  }
-
+pub view ToyForm() {
   <section class="toy" aria-label="Your toy">
     <h2>"Your toy"</h2>
-    <Examples toy={toy}/>
-    <fieldset on.input={@draft.save()}>
-      <legend>"Motor cavity, mm"</legend>
-      <div class="cavity">
-        <label>"Length" <input inputmode="decimal" value={edit @draft.length}/></label>
-        <label>"Width" <input inputmode="decimal" value={edit @draft.width}/></label>
-        <label>"Height" <input inputmode="decimal" value={edit @draft.height}/></label>
-      </div>
-      <small class="limits">"Enter from 1 to 300 mm, to a tenth."</small>
-    </fieldset>
-    <KeySides allowed={toy.key_sides}/>
-    <div class="dial" on.input={@draft.save()}>
-      <label for="weight">"Weight without motor, g"</label>
-      <input id="weight" inputmode="decimal" value={edit @draft.weight}/>
-      <small class="limits">"Enter from 1 to 2,000 g, to a tenth."</small>
-      <Slider
-        aria-label="Adjust the weight"
-        aria-valuetext="{toy.weight} g"
-        dial={:weight}
-        tenths={toy.weight.units}
-        on.slide={@draft.weight = Typed { tenths: value * 10 }}
-      />
-    </div>
-    <div class="dial" on.input={@draft.save()}>
-      <label for="wheel">"Wheel diameter, mm"</label>
-      <input id="wheel" inputmode="decimal" value={edit @draft.wheel}/>
-      <small class="limits">"Enter from 5 to 200 mm, to a tenth."</small>
-      <Slider
-        aria-label="Adjust the wheels"
-        aria-valuetext="{toy.wheel} mm"
-        dial={:wheel}
-        tenths={toy.wheel.units}
-        on.slide={@draft.wheel = Typed { tenths: value * 10 }}
-      />
-    </div>
-    <Floors chosen={toy.floor}/>
-    <OtherFloors ticks={project.demands.ticks}/>
-    <WeakSpring allowance={project.demands.allowance}/>
-    <div class="dial" on.input={project.set_toys(@draft_toys)}>
-      <label for="toys">"Toys to make"</label>
-      <input id="toys" inputmode="numeric" value={edit @draft_toys}/>
-      <small class="limits">"Enter a whole number from 1 to 1,000,000."</small>
-    </div>
+    <Examples/>
+    <Cavity/>
+    <KeySides/>
+    <Weight/>
+    <Wheel/>
+    <Floors/>
+    <OtherFloors/>
+    <WeakSpring/>
+    <ToysToMake/>
   </section>
 }
 
-view Slider(dial: Dial, tenths: Int, on.slide: Int, ...input) {
-  <input
-    type="range"
-    min={dial.least}
-    max={dial.top()}
-    value={dial.position_of(tenths)}
-    on.input={on.slide(dial.figure_at(value))}
-    ...
-  />
-}
+view Examples() {
+  toy = project.toy
 
-view Examples(toy: Toy) {
   <div class="segmented" role="group" aria-label="Examples">
     for example in Example.all {
       <button class="small" aria-pressed={example.toy() == toy} on.click={project.load(example)}>
@@ -113,9 +78,23 @@ view Examples(toy: Toy) {
   </div>
 }
 
+view Cavity() {
+  <fieldset on.input={save_measurements()}>
+    <legend>"Motor cavity, mm"</legend>
+    <div class="cavity">
+      <label>"Length" <input inputmode="decimal" value={edit @draft.length}/></label>
+      <label>"Width" <input inputmode="decimal" value={edit @draft.width}/></label>
+      <label>"Height" <input inputmode="decimal" value={edit @draft.height}/></label>
+    </div>
+    <small class="limits">"Enter from 1 to 300 mm, to a tenth."</small>
+  </fieldset>
+}
+
 fn allow_key(side: KeySide, is_allowed: Bool) { set_toy(project.toy.with_key(side, is_allowed)) }
 
-view KeySides(allowed: [KeySide]) {
+view KeySides() {
+  allowed = project.toy.key_sides
+
   <fieldset>
     <legend>"Sides where the key may go"</legend>
     <div class="choices">
@@ -132,7 +111,33 @@ view KeySides(allowed: [KeySide]) {
   </fieldset>
 }
 
-view Floors(chosen: Floor) {
+view Weight() {
+  <DialEntry
+    id="weight"
+    dial={:weight}
+    label="Weight without motor"
+    unit="g"
+    slider_label="Adjust the weight"
+    figure={@draft.weight}
+    value={edit @draft.weight}
+    on.slide={set_toy(Toy { ..project.toy, weight: Grams(value) })}
+  />
+}
+
+view Wheel() {
+  <DialEntry
+    id="wheel"
+    dial={:wheel}
+    label="Wheel diameter"
+    unit="mm"
+    slider_label="Adjust the wheels"
+    figure={@draft.wheel}
+    value={edit @draft.wheel}
+    on.slide={set_toy(Toy { ..project.toy, wheel: Mm(value) })}
+  />
+}
+
+view Floors() {
   <fieldset>
     <legend>"Floor"</legend>
     <div class="choices">
@@ -141,7 +146,7 @@ view Floors(chosen: Floor) {
           <input
             type="radio"
             name="floor"
-            checked={floor == chosen}
+            checked={floor == project.toy.floor}
             on.change={set_toy(Toy { ..project.toy, floor })}
           />
           <span class="swatch floor-{floor.name}"></span>
@@ -152,7 +157,9 @@ view Floors(chosen: Floor) {
   </fieldset>
 }
 
-view OtherFloors(ticks: [Floor]) {
+view OtherFloors() {
+  ticks = project.demands.ticks
+
   <fieldset>
     <legend>"Must also work on"</legend>
     <div class="choices">
@@ -172,28 +179,71 @@ view OtherFloors(ticks: [Floor]) {
   </fieldset>
 }
 
-view WeakSpring(allowance: Allowance) {
-  var draft = allowance
-
-  task follow_project {
-    restart on allowance
-
-    @draft = allowance
-  }
-
+view WeakSpring() {
   <div>
-    <div class="dial" on.input={project.set_allowance(@draft)}>
-      <label for="allowance">"Allow for a weak spring, %"</label>
-      <input
-        id="allowance"
-        inputmode="numeric"
-        aria-describedby="springs-tried"
-        value={edit @draft}
-      />
-      <small class="limits">"Enter a whole percent from 0 to 30."</small>
-    </div>
+    <Entry
+      id="allowance"
+      label="Allow for a weak spring, %"
+      limits="Enter a whole percent from 0 to 30."
+      inputmode="numeric"
+      aria-describedby="springs-tried"
+      value={edit @draft.allowance}
+      on.input={project.set_allowance(@draft.allowance)}
+    />
     <small id="springs-tried" class="hint muted">
       "A full spring and one this much weaker are tried. Springs between those aren't."
     </small>
   </div>
+}
+
+view ToysToMake() {
+  <Entry
+    id="toys"
+    label="Toys to make"
+    limits="Enter a whole number from 1 to 1,000,000."
+    inputmode="numeric"
+    value={edit @draft.toys}
+    on.input={project.set_toys(@draft.toys)}
+  />
+}
+
+// A number's field, with its label beside it. Its `limits` show while the entry is wrong.
+view Entry(id: HtmlName, label: Str, limits: Str, children: view(), ...input) {
+  <div class="entry">
+    <label for={id}>{label}</label>
+    <input id={id} .../>
+    <small class="limits">{limits}</small>
+    children()
+  </div>
+}
+
+// A measurement's field, with a slider under it that stands at `figure`.
+view DialEntry(
+  id: HtmlName,
+  dial: Dial,
+  label: Str,
+  unit: Str,
+  slider_label: Str,
+  figure: Typed,
+  on.slide: Int,
+  ...Entry,
+) {
+  <Entry
+    id={id}
+    label="{label}, {unit}"
+    limits="Enter from {dial.least} to {dial.most.with_commas()} {unit}, to a tenth."
+    inputmode="decimal"
+    on.input={save_measurements()}
+    ...
+  >
+    <input
+      type="range"
+      aria-label={slider_label}
+      aria-valuetext="{figure} {unit}"
+      min={dial.least}
+      max={dial.top()}
+      value={dial.position_of(figure.tenths)}
+      on.input={on.slide(dial.figure_at(value))}
+    />
+  </Entry>
 }
