@@ -1,5 +1,6 @@
 // Toys to start from, each with finalists that suit it.
 import ./choices { Choices }
+import ./design { Design }
 import ./geometry { Block }
 import ./lineup { Lineup }
 import ./toy { Toy }
@@ -10,8 +11,6 @@ pub table Example | label: Str {
   robot           | "Robot"
   truck           | "Truck"
 }
-
-pub data Design { toy: Toy, lineup: Lineup, choices: Choices }
 
 pub fn Example.design(self) -> Design {
   Design { toy: @toy(), lineup: @lineup(), choices: Choices {} }

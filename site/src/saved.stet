@@ -1,10 +1,10 @@
 // All that's kept in the browser. An Undo is saved together with the change that it reverses, so
 // there's no moment at which a design of hers is only in memory.
 import json { Json }
-import ./catalog
 import ./choices { Choices }
 import ./demands { Demands }
-import ./examples { Design, Example }
+import ./design { Design }
+import ./examples { Example }
 import ./lineup { Lineup }
 import ./pricing { Quantity }
 import ./toy { Toy }
@@ -13,6 +13,9 @@ import ./wishes { Wishes }
 // `replaced_by` is none if it was another Undo that replaced the design.
 pub data Undo { key id: Text, design: Design, replaced_by: Example? }
 
+// `toy`, `lineup` and `choices` are the design that's showing. They're loose because a save has
+// them at its top level, and may lack the last two. A format.Flat<Design> could read that only if
+// Design had these defaults, and then an Undo that had lost its finalists would pass for whole.
 pub data Saved {
   toy: Toy,
   toys: Quantity = 2000,
@@ -25,15 +28,18 @@ pub data Saved {
 
 pub Saved is Json
 
-pub fn read_save(text: Str) -> Saved? {
-  var saved = try json.try_decode<Saved>(text)
-  names = catalog.motors.map(motor => motor.name)
-  saved.lineup = saved.lineup.limited_to(names)
-  for edit undo in saved.undos { undo.design.lineup = undo.design.lineup.limited_to(names) }
-  saved
+fn Saved.design(self) -> Design { Design { toy: @toy, lineup: @lineup, choices: @choices } }
+
+fn Saved.set_design(edit self, design: Design) {
+  (@toy, @lineup, @choices) = (design.toy, design.lineup, design.choices)
 }
 
-fn Saved.design(self) -> Design { Design { toy: @toy, lineup: @lineup, choices: @choices } }
+pub fn read_save(text: Str) -> Saved? {
+  var saved = try json.try_decode<Saved>(text)
+  saved.set_design(saved.design().cleaned())
+  for edit undo in saved.undos { undo.design = undo.design.cleaned() }
+  saved
+}
 
 // Whenever her own work is replaced, even by an Undo, it's offered back under `new_id`.
 fn Saved.replace_design(edit self, design: Design, replaced_by: Example?, new_id: Str) {
@@ -42,7 +48,7 @@ fn Saved.replace_design(edit self, design: Design, replaced_by: Example?, new_id
     @undos.push(Undo { id: new_id, design: replaced, replaced_by })
   }
 
-  (@toy, @lineup, @choices) = (design.toy, design.lineup, design.choices)
+  @set_design(design)
 }
 
 pub fn Saved.load(edit self, example: Example, new_id: Str) {

@@ -5,6 +5,7 @@ import ./helpers {
   shelf_counts, ticks_and_allowance, undos_on_offer,
 }
 import ./wishes { Shelf }
+import ./catalog
 
 with test_tabs
 
@@ -64,6 +65,15 @@ test "a save from before there were Undos in it opens whole, and offers none" {
   expect fields.map(label => tab.value(label)) == ["40.0", "700", "300", "5"]
   expect tab.is_checked("Must also work on Glazed tile")
   expect chosen_rows(tab) == ["Cricket 10"]
+}
+
+test "a save may lack its finalists, but an Undo in it may not" {
+  toy = first_save.cut_text(`,"toys"`).0 + "}"
+  expect read_save(toy)?.lineup == Example.duckling.lineup()
+  for (design, is_read) in [(save_before_undos, true), (toy, false)] {
+    text = first_save_and(`"undos":[{"id":"a","design":` + design + "}]")
+    expect (read_save(text) is not none) == is_read
+  }
 }
 
 // Only a hand could have written most of these, since the page lets her choose just a way that
