@@ -2,9 +2,10 @@ import ./examples { Example }
 import ./geometry { Mm }
 import ./launch { Loss, launch_of }
 import ./pricing { Quote, Yuan }
+import ./rounding { Meters, Seconds }
 import ./run { agrees_with_slow_model, estimate, slow_model }
 import ./toy { Diameter, Floor, Grams, Toy }
-import ./trial { Meters, Seconds, try_motor }
+import ./trial { try_motor }
 
 const price_lists: Str = embed "golden/price_lists.csv"
 const data_sheets: Str = embed "golden/data_sheets.csv"

@@ -1,7 +1,7 @@
 // The buttons and the slider that work the race's clock.
 import icons { Icon }
 import ./race
-import ./trial { to_seconds }
+import ./rounding { to_seconds }
 
 fn play_label() -> Text {
   if race.is_playing { return "Pause" }

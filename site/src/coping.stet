@@ -2,7 +2,7 @@
 import fields
 import icons { Icon }
 import extra/data_table { column }
-import ./demands { Condition, Demands }
+import ./demands { Demands, Try }
 import ./motor { Motor }
 import ./toy { Floor, Toy }
 import ./trial { finish_of }
@@ -43,20 +43,20 @@ pub view Coping(motor: Motor, toy: Toy, demands: Demands) {
           </div>
         } else {
           loss = if field == "weak" { demands.allowance } else { 0 }
-          <Try motor={motor} toy={toy} condition={Condition { floor: row.floor, loss }}/>
+          <TryCell motor={motor} toy={toy} tried={Try { floor: row.floor, loss }}/>
         }
       }
     </data_table.Table>
   </section>
 }
 
-view Try(motor: Motor, toy: Toy, condition: Condition) {
-  launch = condition.launch(motor, toy)
+view TryCell(motor: Motor, toy: Toy, tried: Try) {
+  launch = tried.launch(motor, toy)
 
   <div class="try">
     <Badge outcome={:mounted(launch)} label={launch.label}/>
     if launch.moves {
-      finish = finish_of(motor, toy, condition)
+      finish = finish_of(motor, toy, tried)
       <small><span>"{finish.meters} m"</span> " " <span>"in {finish.seconds} s"</span></small>
     }
   </div>

@@ -8,8 +8,8 @@ pub type Allowance = Int where 0 <= it <= 30
 // These aren't part of the toy, so an example or an Undo can't replace them.
 pub data Demands { ticks: List<Floor> = [], allowance: Allowance = 0 }
 
-// The floor and the spring of one try.
-pub data Condition { floor: Floor, loss: Loss }
+// A try is one floor, with a full spring or a weak one.
+pub data Try { floor: Floor, loss: Loss }
 
 pub fn Demands.with_tick(self, floor: Floor, is_ticked: Bool) -> Demands {
   claim result.ticks.has(floor) == is_ticked and result.allowance == @allowance
@@ -25,26 +25,26 @@ pub fn Demands.counts(self, floor: Floor, toy: Toy) -> Bool {
   floor == toy.floor or @ticks.has(floor)
 }
 
-pub fn Demands.conditions(self, toy: Toy) -> List<Condition> {
-  claim every condition: Condition { result.has(condition) == is_tried(condition, toy, self) }
+pub fn Demands.tries(self, toy: Toy) -> List<Try> {
+  claim every tried: Try { result.has(tried) == is_tried(tried, toy, self) }
   claim (result.size > 1) == has_several_tries(toy, self)
 
   floors = Floor.all.filter(floor => @counts(floor, toy))
-  full = floors.map(floor => Condition { floor, loss: 0 })
+  full = floors.map(floor => Try { floor, loss: 0 })
   if @allowance == 0 { return full }
-  full + floors.map(floor => Condition { floor, loss: @allowance })
+  full + floors.map(floor => Try { floor, loss: @allowance })
 }
 
-pub fn Condition.launch(self, motor: Motor, toy: Toy) -> Launch {
+pub fn Try.launch(self, motor: Motor, toy: Toy) -> Launch {
   launch_of(motor, toy.on(@floor), @loss)
 }
 
 // The try that gives a motor its verdict. Of those that are equally bad, a full spring comes before
 // a weak one, and then a hard floor before a soft one.
-pub fn Demands.worst_try(self, motor: Motor, toy: Toy) -> Condition {
+pub fn Demands.worst_try(self, motor: Motor, toy: Toy) -> Try {
   claim is_worst_try(result, motor, toy, self)
 
-  @conditions(toy).min_by(tried => (-Int(tried.launch(motor, toy)), tried.loss, Int(tried.floor)))
+  @tries(toy).min_by(tried => (-Int(tried.launch(motor, toy)), tried.loss, Int(tried.floor)))
     else panic("the chosen floor always counts")
 }
 
@@ -63,18 +63,18 @@ pub fn Demands.spare_torque(self, motor: Motor, toy: Toy) -> Loss? {
   none
 }
 
-pub spec fn is_tried(condition: Condition, toy: Toy, demands: Demands) -> Bool {
-  (condition.floor == toy.floor or demands.ticks.has(condition.floor))
-    and (condition.loss == 0 or condition.loss == demands.allowance)
+pub spec fn is_tried(tried: Try, toy: Toy, demands: Demands) -> Bool {
+  (tried.floor == toy.floor or demands.ticks.has(tried.floor))
+    and (tried.loss == 0 or tried.loss == demands.allowance)
 }
 
 pub spec fn has_several_tries(toy: Toy, demands: Demands) -> Bool {
   demands.allowance > 0 or any floor in demands.ticks { floor != toy.floor }
 }
 
-pub spec fn is_worst_try(named: Condition, motor: Motor, toy: Toy, demands: Demands) -> Bool {
+pub spec fn is_worst_try(named: Try, motor: Motor, toy: Toy, demands: Demands) -> Bool {
   verdict = launch_in(named, motor, toy)
-  is_tried(named, toy, demands) and every other: Condition {
+  is_tried(named, toy, demands) and every other: Try {
     if is_tried(other, toy, demands) {
       badness(launch_in(other, motor, toy)) <= badness(verdict)
         and if launch_in(other, motor, toy) == verdict {
@@ -85,8 +85,8 @@ pub spec fn is_worst_try(named: Condition, motor: Motor, toy: Toy, demands: Dema
   }
 }
 
-pub spec fn launch_in(condition: Condition, motor: Motor, toy: Toy) -> Launch {
-  launch_of(motor, Toy { ..toy, floor: condition.floor }, condition.loss)
+pub spec fn launch_in(tried: Try, motor: Motor, toy: Toy) -> Launch {
+  launch_of(motor, Toy { ..toy, floor: tried.floor }, tried.loss)
 }
 
 spec fn badness(launch: Launch) -> Int {

@@ -2,9 +2,9 @@ import ./samples { cart, with_torque }
 
 test "each floor that counts is tried once with each spring, however the ticks were saved" {
   demands = Demands { ticks: [:rug, :wood, :tile, :rug], allowance: 5 }
-  expect demands.conditions(cart).map(tried => "{tried.floor.name} {tried.loss}").join(", ")
+  expect demands.tries(cart).map(tried => "{tried.floor.name} {tried.loss}").join(", ")
     == "tile 0, wood 0, rug 0, tile 5, wood 5, rug 5"
-  expect Demands { ticks: [:wood] }.conditions(cart) == [Condition { floor: :wood, loss: 0 }]
+  expect Demands { ticks: [:wood] }.tries(cart) == [Try { floor: :wood, loss: 0 }]
 }
 
 fn worst(key_torque: Int, ticks: List<Floor>, allowance: Allowance) -> Text {

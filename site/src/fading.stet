@@ -1,10 +1,11 @@
 // The part of a motor's sheet that charts its torque against what the toy needs.
 import ./launch { Torque, axle_torque, grip_torque, launch_of, rolling_torque, starting_torque }
 import ./motor { Motor }
+import ./rounding { Finish, to_seconds }
 import ./ruler { Ruler }
 import ./run { Run, estimate }
 import ./toy { Toy }
-import ./trial { Finish, Trial, to_seconds }
+import ./trial { Trial }
 
 const plot_width = 400.0
 const plot_height = 130.0

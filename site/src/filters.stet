@@ -2,7 +2,7 @@
 import widgets/range_slider { Range }
 import ./pricing { Yuan }
 import ./project
-import ./trial { Meters, Seconds }
+import ./rounding { Meters, Seconds }
 import ./wishes { Band, Measure, Wishes }
 import ./words
 

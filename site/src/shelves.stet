@@ -6,8 +6,9 @@ import ./catalog
 import ./finalists { FinalistButton }
 import ./pricing { Yuan }
 import ./project
+import ./rounding { Meters, Seconds }
 import ./sheet { SheetLink }
-import ./trial { Meters, Seconds, Trial }
+import ./trial { Trial }
 import ./verdict { ChoiceMark, KeyCaution, Verdict }
 import ./wishes { Shelf }
 import ./words

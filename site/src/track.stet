@@ -3,10 +3,11 @@ import icons { Icon }
 import ./controls { Controls }
 import ./project
 import ./race { Entrant, Heat }
+import ./rounding { Finish, to_meters }
 import ./run { Run, Sample }
 import ./runner { Runner }
 import ./sheet { SheetLink }
-import ./trial { Finish, Trial, to_meters }
+import ./trial { Trial }
 import ./verdict { KeyCaution }
 import ./words
 

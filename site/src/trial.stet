@@ -1,7 +1,7 @@
 // Tries a motor in a toy, which brings together how it mounts, how it runs and what it costs.
 import ./choices { Choices }
 import ./demands {
-  Condition, Demands, has_several_tries, is_tried, is_worst_try, launch_in, stalls_somewhere,
+  Demands, Try, has_several_tries, is_tried, is_worst_try, launch_in, stalls_somewhere,
 }
 import ./geometry { Orientation, Side }
 import ./launch { Launch, axle_torque, launch_of, starting_torque }
@@ -10,11 +10,9 @@ import ./mounting {
   Fault, best_orientation, fault_of, is_key_behind_wheel, is_sound, wheel_covers_key,
 }
 import ./pricing { Quantity, Quote, Yuan }
-import ./run { Run, estimate }
+import ./rounding { Finish }
+import ./run { estimate }
 import ./toy { Floor, Toy }
-
-pub type Meters = Decimal(2)
-pub type Seconds = Decimal(1)
 
 pub type Outcome = refused(Fault) | mounted(Launch)
 
@@ -31,20 +29,10 @@ pub fn Outcome.label(self) -> Text {
   }
 }
 
-// The end of one try's run. It's rounded here, so that the filters judge the same figures that the
-// designer sees.
-pub data Finish { meters: Meters, seconds: Seconds }
-
 const no_run = Finish { meters: 0, seconds: 0 }
 
-pub fn Finish.new(run: Run) -> Finish {
-  Finish { meters: to_meters(run.end().meters), seconds: to_seconds(run.end().seconds) }
-}
-
-pub fn Finish.label(self) -> Text { "{@meters} m in {@seconds} s" }
-
-pub fn finish_of(motor: Motor, toy: Toy, condition: Condition) -> Finish {
-  Finish(estimate(motor, toy.on(condition.floor), condition.loss))
+pub fn finish_of(motor: Motor, toy: Toy, tried: Try) -> Finish {
+  Finish(estimate(motor, toy.on(tried.floor), tried.loss))
 }
 
 // If the motor was refused, `orientation` is its nearest miss. Otherwise `outcome` is the worst of
@@ -56,7 +44,7 @@ pub data Trial {
   orientation: Orientation,
   choice: Orientation?,
   outcome: Outcome,
-  blamed: Condition?,
+  blamed: Try?,
   has_key_behind_wheel: Bool,
   least: Finish,
   greatest: Finish,
@@ -89,20 +77,20 @@ pub fn try_motor(
   }
 
   claim if result.outcome is :mounted(launch) {
-    (launch == :stalled) == any tried: Condition {
+    (launch == :stalled) == any tried: Try {
       is_tried(tried, toy, demands)
         and axle_torque(motor, tried.loss) < starting_torque(motor, toy.on(tried.floor))
     }
   }
 
   claim if result.outcome is :mounted(launch) {
-    any worst: Condition {
+    any worst: Try {
       is_worst_try(worst, motor, toy, demands) and launch == launch_in(worst, motor, toy)
     }
   }
 
   claim if result.outcome is :mounted(launch) {
-    launch.moves == every tried: Condition {
+    launch.moves == every tried: Try {
       if is_tried(tried, toy, demands) { launch_in(tried, motor, toy).moves }
     }
   }
@@ -151,7 +139,7 @@ pub fn try_motor(
     orientation,
     choice,
     outcome,
-    blamed: if has_trouble and demands.conditions(toy).size > 1 { worst } else { none },
+    blamed: if has_trouble and demands.tries(toy).size > 1 { worst } else { none },
     has_key_behind_wheel: outcome is :mounted(_)
       and is_key_behind_wheel(motor.casing, orientation, toy),
     least,
@@ -164,7 +152,7 @@ pub fn try_motor(
 fn extremes(motor: Motor, toy: Toy, demands: Demands) -> (Finish, Finish) {
   claim spans_the_tries(result.0, result.1, motor, toy, demands)
 
-  finishes = demands.conditions(toy).map(tried => finish_of(motor, toy, tried))
+  finishes = demands.tries(toy).map(tried => finish_of(motor, toy, tried))
   shortest = finishes.min_by(end => end.meters) else no_tries()
   farthest = finishes.max_by(end => end.meters) else no_tries()
   briefest = finishes.min_by(end => end.seconds) else no_tries()
@@ -185,7 +173,7 @@ pub spec fn spans_the_tries(
   toy: Toy,
   demands: Demands,
 ) -> Bool {
-  every tried: Condition {
+  every tried: Try {
     if is_tried(tried, toy, demands) {
       least.meters <= finish_of(motor, toy, tried).meters <= greatest.meters
         and least.seconds <= finish_of(motor, toy, tried).seconds <= greatest.seconds
@@ -196,20 +184,12 @@ pub spec fn spans_the_tries(
 }
 
 spec fn is_reached(finish: Finish, motor: Motor, toy: Toy, demands: Demands) -> Bool {
-  any tried: Condition {
+  any tried: Try {
     is_tried(tried, toy, demands) and finish_of(motor, toy, tried).meters == finish.meters
   }
-    and any tried: Condition {
+    and any tried: Try {
       is_tried(tried, toy, demands) and finish_of(motor, toy, tried).seconds == finish.seconds
     }
-}
-
-pub fn to_meters(meters: F64) -> Meters {
-  Meters.from_float(meters, :half_up) else panic("every run ends")
-}
-
-pub fn to_seconds(seconds: F64) -> Seconds {
-  Seconds.from_float(seconds, :half_up) else panic("every run ends")
 }
 
 pub proof fn a_stall_means_too_little_spare_torque(
@@ -228,8 +208,8 @@ pub proof fn a_stall_means_too_little_spare_torque(
   spec worst = demands.worst_try(motor, toy)
   prove every floor: Floor {
     if demands.counts(floor, toy) and launch_in(worst, motor, toy) != :stalled {
-      is_tried(Condition { floor, loss: demands.allowance }, toy, demands)
-        and launch_in(Condition { floor, loss: demands.allowance }, motor, toy) != :stalled
+      is_tried(Try { floor, loss: demands.allowance }, toy, demands)
+        and launch_in(Try { floor, loss: demands.allowance }, motor, toy) != :stalled
     }
   }
 
@@ -272,7 +252,7 @@ pub proof fn with_no_demands_there_is_just_the_toys_own_run(
       and trial.least == trial.greatest
       and if trial.outcome is :mounted(launch) { launch == launch_of(motor, toy) }
       and if trial.outcome.moves() {
-        trial.least == finish_of(motor, toy, Condition { floor: toy.floor, loss: 0 })
+        trial.least == finish_of(motor, toy, Try { floor: toy.floor, loss: 0 })
       }
   }
 }

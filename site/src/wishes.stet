@@ -1,12 +1,13 @@
 // The designer's filters, and the shelf that they put each motor on.
 import ./choices { Choices }
-import ./demands { Allowance, Condition, Demands, is_tried, launch_in }
+import ./demands { Allowance, Demands, Try, is_tried, launch_in }
 import ./launch { a_weaker_spring_never_gets_a_toy_moving, axle_torque, starting_torque }
 import ./motor { Motor }
 import ./mounting { is_sound }
 import ./pricing { Quantity }
+import ./rounding { Finish }
 import ./toy { Floor, Toy }
-import ./trial { Finish, Trial, finish_of, try_motor }
+import ./trial { Trial, finish_of, try_motor }
 
 pub type Measure = distance | time | effort | price
 
@@ -98,7 +99,7 @@ pub proof fn a_match_is_safe_to_order(
   // A minimum order can't take the bill past the budget.
   claim if wishes.price.high is some(fen) { trial.quote.total.units <= fen * toys }
 
-  prove is_tried(Condition { floor: toy.floor, loss: 0 }, toy, demands)
+  prove is_tried(Try { floor: toy.floor, loss: 0 }, toy, demands)
 }
 
 pub proof fn a_match_works_in_every_try(
@@ -114,7 +115,7 @@ pub proof fn a_match_works_in_every_try(
       == (trial.outcome is :mounted(_)
         and is_within(motor.works.key_torque, wishes.effort)
         and is_within(trial.per_toy.units, wishes.price)
-        and every tried: Condition {
+        and every tried: Try {
           if is_tried(tried, toy, demands) {
             launch_in(tried, motor, toy).moves and ends_within(finish_of(motor, toy, tried), wishes)
           }
@@ -137,7 +138,7 @@ pub proof fn ticking_a_floor_never_adds_a_match(
     if wishes.shelf_of(after) == :offered { wishes.shelf_of(before) == :offered }
   }
 
-  prove every tried: Condition {
+  prove every tried: Try {
     if is_tried(tried, toy, demands) { is_tried(tried, toy, ticked) }
   }
 
@@ -165,7 +166,7 @@ pub proof fn a_larger_allowance_never_gets_a_motor_moving(
   }
 
   spec worst = demands.worst_try(motor, toy)
-  spec weakest = Condition { ..worst, loss: allowance }
+  spec weakest = Try { ..worst, loss: allowance }
 
   // The floor where it failed is still tried, and with a spring that's no stronger.
   a_weaker_spring_never_gets_a_toy_moving(motor, toy.on(worst.floor), worst.loss, allowance)
