@@ -23,7 +23,8 @@ fn roomy(weight: Weight, wheel: Diameter, floor: Floor) -> Toy {
 
 fn shown_run(model: Model, weight: Weight, wheel: Diameter, floor: Floor) -> (Meters, Seconds) {
   trial = try_motor(model.motor(), roomy(weight, wheel, floor), 1000)
-  (trial.least.meters, trial.least.seconds)
+  spread = trial.spread() else panic("it doesn't move")
+  (spread.least.meters, spread.least.seconds)
 }
 
 test "there are sixty motors, each with its own name" {
@@ -83,12 +84,12 @@ test "each motor has the figures on its data sheet" {
 
 test "every run of an example toy is within 1% of the slow model" {
   toy = Example.all[each(0..Example.all.size)].toy()
-  moving = motors.map(motor => try_motor(motor, toy, 1000)).filter(trial => trial.outcome.moves())
+  moving = motors.filter_map(motor => (motor, try try_motor(motor, toy, 1000).spread()))
   expect moving.size >= 8
-  for trial in moving {
-    (meters, seconds) = slow_model(trial.motor, toy)
-    expect F64(trial.least.meters).is_near(meters, meters / 100.0 + 0.005)
-    expect F64(trial.least.seconds).is_near(seconds, seconds / 100.0 + 0.05)
+  for (motor, spread) in moving {
+    (meters, seconds) = slow_model(motor, toy)
+    expect F64(spread.least.meters).is_near(meters, meters / 100.0 + 0.005)
+    expect F64(spread.least.seconds).is_near(seconds, seconds / 100.0 + 0.05)
   }
 }
 

@@ -4,8 +4,8 @@ import icons { Icon }
 import extra/data_table { column }
 import ./demands { Demands, Try }
 import ./motor { Motor }
+import ./performance { finish_of }
 import ./toy { Floor, Toy }
-import ./trial { finish_of }
 import ./verdict { Badge }
 
 data Row { floor: Floor }
@@ -54,7 +54,7 @@ view TryCell(motor: Motor, toy: Toy, tried: Try) {
   launch = tried.launch(motor, toy)
 
   <div class="try">
-    <Badge outcome={:mounted(launch)} label={launch.label}/>
+    <Badge launch={launch} label={launch.label}/>
     if launch.moves {
       finish = finish_of(motor, toy, tried)
       <small><span>"{finish.meters} m"</span> " " <span>"in {finish.seconds} s"</span></small>

@@ -3,6 +3,7 @@ import widgets/range_slider { Range }
 import ./pricing { Yuan }
 import ./project
 import ./rounding { Meters, Seconds }
+import ./trial { Trial }
 import ./wishes { Band, Measure, Wishes }
 import ./words
 
@@ -13,7 +14,7 @@ const round_amounts: List<Int> = [10, 100, 1000, 10_000, 100_000].flat_map(
 )
 
 // A slider's positions go by `step` from 0 to `top`. Up to `even_top`, a position is an amount, in
-// the units of Measure.least. The notches after that go by ever larger round numbers, since a
+// the units of Measure.amount. The notches after that go by ever larger round numbers, since a
 // small order or large wheels take a motor's figures far beyond the usual.
 data Scale { label: Text, even_top: Int, top: Int, step: Int }
 
@@ -119,19 +120,20 @@ fn to_thumbs(band: Band, scale: Scale) -> Range {
 
 fn bar_count(scale: Scale) -> Int { scale.top * even_bars / scale.even_top }
 
-fn bar_of(scale: Scale, amount: Int) -> Int {
+// A motor counts at the least of its tries, and only if it moves.
+fn bar_of(measure: Measure, trial: Trial) -> Int? {
+  scale = scale_of(measure)
+  amount = measure.amount(trial, try trial.spread()?.least)
   min(scale.position_of(amount) * even_bars / scale.even_top, bar_count(scale) - 1)
 }
 
-// A motor counts at the least of its tries. The solid part of each bar is those that pass all four
-// filters.
+// The solid part of each bar is the motors that pass all four filters.
 view Histogram(measure: Measure) {
   scale = scale_of(measure)
   bars = bar_count(scale)
-  moving = project.trials.filter(trial => trial.outcome.moves())
-  offered = moving.filter(trial => project.wishes.shelf_of(trial) == :offered)
-  moving_bars = moving.map(trial => bar_of(scale, measure.least(trial)))
-  offered_bars = offered.map(trial => bar_of(scale, measure.least(trial)))
+  offered = project.trials.filter(trial => project.wishes.shelf_of(trial) == :offered)
+  moving_bars = project.trials.filter_map(trial => bar_of(measure, trial))
+  offered_bars = offered.filter_map(trial => bar_of(measure, trial))
   totals = List.filled_by(bars, bar => moving_bars.count(other => other == bar))
   tallest = max(totals.max() else 0, 4)
 

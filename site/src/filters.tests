@@ -3,6 +3,7 @@ import ./catalog
 import ./demands { Allowance, Demands }
 import ./examples { Example }
 import ./pricing { Quantity }
+import ./rounding { Finish }
 import ./toy { Toy, possible_key_sides }
 import ./trial { try_motor }
 import ./helpers { enter, names, open_shelf, shelf_counts }
@@ -79,6 +80,12 @@ fn limits_of(scale: Scale) -> List<Int> {
   })
 }
 
+// A motor that doesn't move still has an effort and a price.
+fn finishes_of(trial: Trial) -> List<Finish> {
+  spread = trial.spread() else return [Finish { meters: 0, seconds: 0 }]
+  [spread.least, spread.greatest]
+}
+
 // Lists the figures for which no limit can be set between them and a third more, give or take a
 // step.
 fn out_of_reach(toy: Toy, toys: Quantity, allowance: Allowance = 0) -> List<Text> {
@@ -88,7 +95,7 @@ fn out_of_reach(toy: Toy, toys: Quantity, allowance: Allowance = 0) -> List<Text
     scale = scale_of(measure)
     limits = limits_of(scale)
     trials
-      .flat_map(trial => [measure.least(trial), measure.greatest(trial)])
+      .flat_map(trial => finishes_of(trial).map(finish => measure.amount(trial, finish)))
       .filter(amount => not limits.any(limit => amount <= limit <= amount * 4 / 3 + scale.step))
       .map(amount => amount_text(measure, amount))
   })

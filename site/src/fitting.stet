@@ -11,7 +11,7 @@ import ./words
 
 pub view Fitting(trial: Trial, toy: Toy, on.choose: Orientation?) {
   var picked: Orientation? = none
-  live shown = @picked else trial.orientation
+  live shown = @picked else trial.opening_way()
 
   // This disables its own button, so the focus moves on to the way that the page chose.
   fn give_up_choice() {

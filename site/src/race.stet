@@ -1,4 +1,5 @@
 // The finalists' runs, and the clock that they all share.
+import ./geometry { Side }
 import ./launch { Launch, Loss, launch_of }
 import ./project
 import ./ruler { Ruler }
@@ -6,7 +7,7 @@ import ./run { Run, estimate }
 import ./trial { Trial }
 
 // How a finalist does on the track, which may be better than its verdict.
-pub data Heat { launch: Launch, run: Run }
+pub data Heat { launch: Launch, run: Run, key_side: Side }
 
 // A finalist that no longer mounts has no heat.
 pub data Entrant { trial: Trial, heat: Heat? }
@@ -31,12 +32,15 @@ pub var has_weak_springs = false
 
 fn entrant(name: Str) -> Entrant? {
   trial = try project.trial_of(name)
-  if trial.outcome is :refused(_) { return Entrant { trial, heat: none } }
+  :mounted(mount) = trial.outcome else return Entrant { trial, heat: none }
   (motor, toy) = (trial.motor, project.toy)
-  Entrant {
-    trial,
-    heat: Heat { launch: launch_of(motor, toy, @loss), run: estimate(motor, toy, @loss) },
+  heat = Heat {
+    launch: launch_of(motor, toy, @loss),
+    run: estimate(motor, toy, @loss),
+    key_side: mount.key_side(motor.casing),
   }
+
+  Entrant { trial, heat }
 }
 
 pub fn play_or_pause() {

@@ -18,8 +18,8 @@ data Row {
   at: Int,
   name: Text,
   verdict: Text,
-  meters: Meters,
-  seconds: Seconds,
+  meters: Meters?,
+  seconds: Seconds?,
   effort: Int,
   per_toy: Yuan,
   total: Yuan,
@@ -31,9 +31,9 @@ fn Row.new(at: Int, trial: Trial) -> Row {
   Row {
     at,
     name: trial.motor.name,
-    verdict: trial.outcome.label(),
-    meters: trial.least.meters,
-    seconds: trial.least.seconds,
+    verdict: trial.launch()?.label else trial.verdict(),  // It leaves out the floor that's blamed.
+    meters: trial.spread()?.least.meters,
+    seconds: trial.spread()?.least.seconds,
     effort: trial.motor.works.key_torque,
     per_toy: trial.per_toy,
     total: trial.quote.total,
@@ -107,7 +107,7 @@ pub view Shelves() {
 }
 
 view Cell(trial: Trial, field: Str) {
-  works = trial.motor.works
+  (works, spread) = (trial.motor.works, trial.spread())
   spare = trial.quote.ordered - project.toys
 
   <div class="cell" data-figure={field}>
@@ -120,15 +120,13 @@ view Cell(trial: Trial, field: Str) {
       }
       "verdict" => <Verdict trial={trial}/>
       "meters" => <Span
-        trial={trial}
-        least="{trial.least.meters}"
-        greatest="{trial.greatest.meters}"
+        least={spread?.least.meters.text()}
+        greatest={spread?.greatest.meters.text()}
         unit="m"
       />
       "seconds" => <Span
-        trial={trial}
-        least="{trial.least.seconds}"
-        greatest="{trial.greatest.seconds}"
+        least={spread?.least.seconds.text()}
+        greatest={spread?.greatest.seconds.text()}
         unit="s"
       />
       "effort" => {
@@ -149,11 +147,11 @@ view Cell(trial: Trial, field: Str) {
   </div>
 }
 
-view Span(trial: Trial, least: Str, greatest: Str, unit: Str) {
+view Span(least: Text?, greatest: Text?, unit: Str) {
   <b class="span">
-    if trial.outcome.moves() {
-      if least != greatest { <span>"{least} to"</span> " " }
-      <span>"{greatest} {unit}"</span>
+    if least is some(low) and greatest is some(high) {
+      if low != high { <span>"{low} to"</span> " " }
+      <span>"{high} {unit}"</span>
     } else {
       "–"
     }
@@ -163,6 +161,6 @@ view Span(trial: Trial, least: Str, greatest: Str, unit: Str) {
 // A refused motor has no orientation to offer, so it gets its size instead.
 fn mounting_text(trial: Trial) -> Text {
   casing = trial.motor.casing
-  if trial.outcome is :refused(_) { return words.size(casing.block) }
-  "{words.posture(trial.orientation)} · key {words.key_place(casing, trial.orientation)}"
+  :mounted(mount) = trial.outcome else return words.size(casing.block)
+  "{words.posture(mount.orientation)} · key {words.key_place(casing, mount.orientation)}"
 }

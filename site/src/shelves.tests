@@ -9,14 +9,18 @@ with test_tabs
 // With no filters set: the shelf, the badge's words and its classes.
 fn wanted_for(outcome: Outcome) -> (Text, Text, Text) {
   match outcome {
-    :mounted(:clean) => ("offered", "Clean start", ".success")
-    :mounted(:wheelspin) => ("offered", "Wheelspin", ".warning")
-    :mounted(:stuck) => ("still", "Spins in place", ".danger")
-    :mounted(:stalled) => ("still", "Stalled", ".danger")
-    :refused(:too_big) => ("refused", "Too big", "")
-    :refused(:key_blocked) => ("refused", "Key on the wrong side", "")
-    :refused(:scrapes) => ("refused", "Scrapes the floor", "")
-    :refused(_) => panic("every motor can be turned to drive forward")
+    :mounted(mount) => match mount.performance.launch {
+      :clean => ("offered", "Clean start", ".success")
+      :wheelspin => ("offered", "Wheelspin", ".warning")
+      :stuck => ("still", "Spins in place", ".danger")
+      :stalled => ("still", "Stalled", ".danger")
+    }
+    :refused(refusal) => match refusal.fault {
+      :too_big => ("refused", "Too big", "")
+      :key_blocked => ("refused", "Key on the wrong side", "")
+      :scrapes => ("refused", "Scrapes the floor", "")
+      else => panic("every motor can be turned to drive forward")
+    }
   }
 }
 
@@ -25,7 +29,8 @@ fn wanted_figures(trial: Trial, toys: Int) -> Text {
   (works, quote) = (trial.motor.works, trial.quote)
   (shelf, verdict, _) = wanted_for(trial.outcome)
   run = if shelf == "offered" {
-    "{trial.least.meters} m | {trial.least.seconds} s"
+    spread = trial.spread() else panic("a match moves")
+    "{spread.least.meters} m | {spread.least.seconds} s"
   } else {
     "– | –"
   }
@@ -36,7 +41,8 @@ fn wanted_figures(trial: Trial, toys: Int) -> Text {
     "¥{quote.total} | {toys} × ¥{quote.each}"
   }
 
-  mark = if trial.has_key_behind_wheel { "Key behind wheel | " } else { "" }
+  is_marked = trial.outcome is :mounted(mount) and mount.has_key_behind_wheel
+  mark = if is_marked { "Key behind wheel | " } else { "" }
   "{mark}{verdict} | {run} | {works.key_torque} mN·m | {works.turns} turns | ¥{trial.per_toy} | {order}"
 }
 

@@ -26,7 +26,7 @@ pub view Track() {
             if fails_a_try(entrant.trial) { <p class="worst">{entrant.trial.verdict()}</p> }
             <Course trial={entrant.trial} heat={heat}/>
           } else if lane is some(entrant) {
-            <p class="notice">"Won't mount: {entrant.trial.outcome.label().lower_ascii()}"</p>
+            <p class="notice">"Won't mount: {entrant.trial.verdict().lower_ascii()}"</p>
           } else {
             <p class="notice">"Free lane. Press Race beside a motor."</p>
           }
@@ -63,11 +63,12 @@ view SpringSwitch() {
 }
 
 // With a single try, the course itself says all that there is to say.
-fn fails_a_try(trial: Trial) -> Bool { trial.blamed is not none and not trial.outcome.moves() }
-
-fn has_hidden_key(entrant: Entrant) -> Bool {
-  entrant.heat is not none and entrant.trial.key_side() == :left
+fn fails_a_try(trial: Trial) -> Bool {
+  :mounted(mount) = trial.outcome else return false
+  mount.performance.blamed is not none and not mount.performance.launch.moves
 }
+
+fn has_hidden_key(entrant: Entrant) -> Bool { entrant.heat?.key_side == :left }
 
 fn percent(meters: F64) -> F64 { (race.ruler.share(meters) * 100.0).round_to(2) }
 
@@ -128,7 +129,7 @@ view Course(trial: Trial, heat: Heat) {
       <Runner
         shell={project.toy.shell}
         sample={@now}
-        key_side={trial.key_side()}
+        key_side={heat.key_side}
         key_turns={trial.motor.works.turns}
       />
     </div>

@@ -32,10 +32,9 @@ test "any motor's verdict is worded as the plain rule has it" (
   toy = Toy { ..example.toy(), floor }
   for motor in catalog.motors {
     trial = try_motor(motor, toy, 1000, demands)
-    if trial.outcome is :mounted(_) {
-      expect trial.verdict() == plain_verdict(motor, toy, demands)
-    } else {
-      expect trial.verdict() == trial.outcome.label()
+    expect trial.verdict() == match trial.outcome {
+      :mounted(_) => plain_verdict(motor, toy, demands)
+      :refused(refusal) => refusal.fault.label
     }
   }
 }
@@ -47,15 +46,15 @@ test "the least and greatest figures are those of the slow model's four runs" {
     allowance: 10,
   }))
 
-  moving = trials.filter(trial => trial.outcome.moves())
+  moving = trials.filter_map(trial => (trial.motor, try trial.spread()))
   expect moving.size == 6
-  for trial in moving {
+  for (motor, spread) in moving {
     runs = [Floor.wood, :carpet].flat_map(
-      floor => [0, 10].map(loss => slow_model(trial.motor, Toy { ..toy, floor }, loss))
+      floor => [0, 10].map(loss => slow_model(motor, Toy { ..toy, floor }, loss))
     )
     for (shown, meters, seconds) in [
-      (trial.least, runs.map(run => run.0).min(), runs.map(run => run.1).min()),
-      (trial.greatest, runs.map(run => run.0).max(), runs.map(run => run.1).max()),
+      (spread.least, runs.map(run => run.0).min(), runs.map(run => run.1).min()),
+      (spread.greatest, runs.map(run => run.0).max(), runs.map(run => run.1).max()),
     ] {
       expect meters is some(far) and F64(shown.meters).is_near(far, far / 500.0 + 0.005)
       expect seconds is some(long) and F64(shown.seconds).is_near(long, long / 500.0 + 0.05)
@@ -72,8 +71,12 @@ test "a choice is used just when it works, and changes nothing but the orientati
       trial = try_motor(motor, toy, 1000, choices: Choices {}.with_way(motor.name, way))
       works = fault_of(motor.casing, way, toy) is none
       expect trial.is_as_chosen() == works
-      expect trial
-        == Trial { ..plain, choice: way, orientation: if works { way } else { plain.orientation } }
+      outcome: Outcome = match plain.outcome {
+        :mounted(mount) if works => :mounted(Mount { ..mount, orientation: way })
+        else => plain.outcome
+      }
+
+      expect trial == Trial { ..plain, choice: way, outcome }
     }
   }
 }
@@ -83,5 +86,5 @@ test "a refused motor isn't mounted as chosen, though its nearest miss is the ch
   choices = Choices {}.with_way("Plain", as_drawn)
   expect try_motor(plain_motor, cart, 1000, choices: choices).is_as_chosen()
   refused = try_motor(plain_motor, Toy { ..cart, key_sides: [] }, 1000, choices: choices)
-  expect refused.orientation == as_drawn and not refused.is_as_chosen()
+  expect refused.opening_way() == as_drawn and not refused.is_as_chosen()
 }

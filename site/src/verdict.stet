@@ -1,17 +1,19 @@
 // A badge that says how a motor did, and the marks for a chosen orientation and a covered key.
 import icons { Icon }
-import ./trial { Outcome, Trial }
+import ./launch { Launch }
+import ./trial { Trial }
 
 pub view Verdict(trial: Trial) {
-  <Badge outcome={trial.outcome} label={trial.verdict()}/>
+  <Badge launch={trial.launch()} label={trial.verdict()}/>
 }
 
-pub view Badge(outcome: Outcome, label: Str) {
+// A refused motor has no launch, and its badge has no color.
+pub view Badge(launch: Launch?, label: Str) {
   <span
     class="badge"
-    class.success={outcome is :mounted(:clean)}
-    class.warning={outcome is :mounted(:wheelspin)}
-    class.danger={outcome is :mounted(:stalled | :stuck)}
+    class.success={launch is some(:clean)}
+    class.warning={launch is some(:wheelspin)}
+    class.danger={launch is some(:stalled | :stuck)}
   >
     {label}
   </span>
@@ -26,7 +28,7 @@ pub view ChoiceMark(trial: Trial) {
 }
 
 pub view KeyCaution(trial: Trial) {
-  if trial.has_key_behind_wheel {
+  if trial.outcome is :mounted(mount) and mount.has_key_behind_wheel {
     <span class="caution"><Icon name={icons.triangle_alert}/>"Key behind wheel"</span>
   }
 }

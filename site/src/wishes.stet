@@ -4,19 +4,16 @@ import ./demands { Allowance, Demands, Try, is_tried, launch_in }
 import ./launch { a_weaker_spring_never_gets_a_toy_moving, axle_torque, starting_torque }
 import ./motor { Motor }
 import ./mounting { is_sound }
+import ./performance { finish_of }
 import ./pricing { Quantity }
 import ./rounding { Finish }
 import ./toy { Floor, Toy }
-import ./trial { Trial, finish_of, try_motor }
+import ./trial { Mount, Trial, try_motor }
 
 pub type Measure = distance | time | effort | price
 
-pub fn Measure.least(self, trial: Trial) -> Int { @amount(trial, trial.least) }
-
-pub fn Measure.greatest(self, trial: Trial) -> Int { @amount(trial, trial.greatest) }
-
 // In centimeters, tenths of a second, mN·m or fen.
-fn Measure.amount(self, trial: Trial, finish: Finish) -> Int {
+pub fn Measure.amount(self, trial: Trial, finish: Finish) -> Int {
   match self {
     :distance => finish.meters.units
     :time => finish.seconds.units
@@ -55,19 +52,22 @@ pub table Shelf | label: Str {
 
 pub fn Wishes.shelf_of(self, trial: Trial) -> Shelf {
   claim (result == :offered)
-    == (trial.outcome is :mounted(:clean | :wheelspin)
-      and ends_within(trial.least, self)
-      and ends_within(trial.greatest, self)
+    == (trial.outcome is :mounted(mount)
+      and mount.performance.launch is :clean | :wheelspin
+      and mount.performance.spread is some(runs)
+      and ends_within(runs.least, self)
+      and ends_within(runs.greatest, self)
       and is_within(trial.motor.works.key_torque, @effort)
       and is_within(trial.per_toy.units, @price))
-  claim (result == :still) == (trial.outcome is :mounted(:stalled | :stuck))
+  claim (result == :still)
+    == (trial.outcome is :mounted(mount) and mount.performance.launch is :stalled | :stuck)
   claim (result == :refused) == (trial.outcome is :refused(_))
 
   if trial.outcome is :refused(_) { return :refused }
-  if not trial.outcome.moves() { return :still }
+  spread = trial.spread() else return :still
   passes = Measure.all.all(
-    measure => @band(measure).has(measure.least(trial))
-      and @band(measure).has(measure.greatest(trial))
+    measure => @band(measure).has(measure.amount(trial, spread.least))
+      and @band(measure).has(measure.amount(trial, spread.greatest))
   )
   if passes { :offered } else { :filtered }
 }
@@ -92,7 +92,7 @@ pub proof fn a_match_is_safe_to_order(
 
   require wishes.shelf_of(trial) == :offered
 
-  claim is_sound(motor.casing, trial.orientation, toy)
+  claim trial.outcome is :mounted(mount) and is_sound(motor.casing, mount.orientation, toy)
   claim axle_torque(motor) >= starting_torque(motor, toy)
   claim trial.quote.ordered >= toys and trial.quote.ordered >= motor.prices.breaks[0].from
 
@@ -184,7 +184,12 @@ pub proof fn a_choice_changes_only_the_orientation(
 ) {
   claim if try_motor(motor, toy, toys, demands, Choices {}) returns plain
       and try_motor(motor, toy, toys, demands, choices) returns trial {
-    trial == Trial { ..plain, orientation: trial.orientation, choice: trial.choice }
+    trial == Trial { ..plain, choice: trial.choice, outcome: trial.outcome }
       and wishes.shelf_of(trial) == wishes.shelf_of(plain)
+      and if trial.outcome is :mounted(mount) and plain.outcome is :mounted(usual) {
+        mount == Mount { ..usual, orientation: mount.orientation }
+      } else {
+        trial.outcome == plain.outcome
+      }
   }
 }
