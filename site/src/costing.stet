@@ -4,6 +4,7 @@ import ./words { money, order }
 
 pub view Costing(prices: PriceList, toys: Quantity) {
   quote = prices.quote(toys)
+  spare = quote.spare(toys)
   cheapest = prices.cheapest_quote(toys)
 
   <section class="stack">
@@ -25,8 +26,8 @@ pub view Costing(prices: PriceList, toys: Quantity) {
     </ol>
     <p class="order">
       "Your order is {order(quote)} = " <b>{money(quote.total)}</b> "."
-      if quote.ordered > toys {
-        " That's the minimum, which leaves {(quote.ordered - toys).with_commas()} spare and comes to {money(quote.per_toy(toys))} per toy."
+      if spare > 0 {
+        " That's the minimum, which leaves {spare.with_commas()} spare and comes to {money(quote.per_toy(toys))} per toy."
       }
     </p>
     if cheapest.total < quote.total {

@@ -73,8 +73,11 @@ pub fn PriceList.cheapest_quote(self, wanted: Quantity) -> Quote {
   best
 }
 
-// Shares the whole order among the toys, so that motors which are bought only to reach the minimum
-// count too. It rounds up to the fen, so that it never makes an order look cheaper than it is.
+// The motors that are bought only to reach the minimum order.
+pub fn Quote.spare(self, toys: Quantity) -> Int { @ordered - toys }
+
+// Shares the whole order among the toys, so that the spare motors count too. It rounds up to the
+// fen, so that it never makes an order look cheaper than it is.
 pub fn Quote.per_toy(self, toys: Quantity) -> Yuan {
   claim (result.units - 1) * toys < @total.units <= result.units * toys
 

@@ -1,6 +1,6 @@
 // The catalog as a table, with a tab for each shelf.
 import fields
-import extra/data_table { column }
+import extra/data_table
 import widgets/tabs
 import ./catalog
 import ./finalists { FinalistButton }
@@ -13,9 +13,21 @@ import ./verdict { ChoiceMark, KeyCaution, Verdict }
 import ./wishes { Shelf }
 import ./words
 
-// The figures that the table sorts by. `at` is the motor's place in the list of trials.
+// From left to right. A column that sorts goes by the field of Row that has its name, and
+// data_table panics if there isn't one.
+table Column | label: Str | sorts: Bool | class: HtmlName? {
+  name       | "Motor"    | true        | none
+  verdict    | "Verdict"  | true        | none
+  meters     | "Distance" | true        | none
+  seconds    | "Time"     | true        | none
+  effort     | "Winding"  | true        | none
+  per_toy    | "Per toy"  | true        | none
+  total      | "Order"    | true        | none
+  finalist   | "Finalist" | false       | "card-top"
+}
+
+// A trial, with the figures that it's sorted by.
 data Row {
-  at: Int,
   name: Text,
   verdict: Text,
   meters: Meters?,
@@ -23,13 +35,13 @@ data Row {
   effort: Int,
   per_toy: Yuan,
   total: Yuan,
+  trial: Trial?,  // It's always there, but a field that data_table skips has to be optional.
 }
 
-Row is fields.Fields
+Row is fields.Fields { skip trial }
 
-fn Row.new(at: Int, trial: Trial) -> Row {
+fn Row.new(trial: Trial) -> Row {
   Row {
-    at,
     name: trial.motor.name,
     verdict: trial.launch()?.label else trial.verdict(),  // It leaves out the floor that's blamed.
     meters: trial.spread()?.least.meters,
@@ -37,6 +49,7 @@ fn Row.new(at: Int, trial: Trial) -> Row {
     effort: trial.motor.works.key_torque,
     per_toy: trial.per_toy,
     total: trial.quote.total,
+    trial,
   }
 }
 
@@ -47,35 +60,26 @@ table empty_text(shelf: Shelf) -> Str {
   :refused  => "Every motor can be mounted in this toy."
 }
 
-fn rows_on(shelf: Shelf) -> List<Row> {
-  var rows = List<Row>()
-  for at, trial in project.trials {
-    if project.wishes.shelf_of(trial) == shelf { rows.push(Row(at, trial)) }
-  }
-
-  rows
-}
+fn is_on(shelf: Shelf, trial: Trial) -> Bool { project.wishes.shelf_of(trial) == shelf }
 
 pub view Shelves() {
   var open = Shelf.offered
   var query = data_table.Query { page_size: catalog.motors.size }
 
-  live columns = [
-    column("name", "Motor"),
-    column("verdict", "Verdict"),
-    column("meters", "Distance"),
-    column("seconds", "Time"),
-    column("effort", "Winding"),
-    column("per_toy", "Per toy"),
-    column("total", "Order"),
-    column("finalist", "Finalist", cell_class: "card-top", has_data: false),
-  ]
+  live columns = Column.all.map(
+    shown => data_table.column(
+      shown.name,
+      shown.label,
+      cell_class: shown.class,
+      has_data: shown.sorts,
+    )
+  )
   live table = data_table.table(
-    rows_on(@open),
+    project.trials.filter(trial => is_on(@open, trial)).map(trial => Row(trial)),
     row => row.name,
     @columns,
     query: @query,
-    default_sort: "-meters",
+    default_sort: "-{Column.meters.name}",
     on.query: @query = value,
   )
 
@@ -89,62 +93,62 @@ pub view Shelves() {
   >
     view label(shelf) {
       "{shelf.label} "
-      <span class="count shelf-{shelf.name}">{rows_on(shelf).size}</span>
+      <span class="count shelf-{shelf.name}">
+        {project.trials.count(trial => is_on(shelf, trial))}
+      </span>
     }
   </tabs.Tabs>
   <tabs.Panel id="shelves">
-    <data_table.Table table={@table} label="Motors" empty={empty_text(@open)} class="motors">
-      view cell(row, field) {
-        trial = project.trials[row.at]
-        if field == "finalist" {
-          <FinalistButton trial={trial}/>
-        } else {
-          <Cell trial={trial} field={field}/>
-        }
-      }
-    </data_table.Table>
+    <data_table.Table
+      table={@table}
+      label="Motors"
+      empty={empty_text(@open)}
+      cell={Cell}
+      class="motors"
+    />
   </tabs.Panel>
 }
 
-view Cell(trial: Trial, field: Str) {
-  (works, spread) = (trial.motor.works, trial.spread())
-  spare = trial.quote.ordered - project.toys
+view Cell(row: Row, field: Text) {
+  trial = row.trial else panic("every row has its trial")
+  column = Column.from_name(field) else panic("the table has no other columns")
+  (works, spread, quote) = (trial.motor.works, trial.spread(), trial.quote)
+  spare = quote.spare(project.toys)
 
-  <div class="cell" data-figure={field}>
-    match field {
-      "name" => {
-        <SheetLink name={trial.motor.name}/>
-        <small>{mounting_text(trial)}</small>
-        <ChoiceMark trial={trial}/>
-        <KeyCaution trial={trial}/>
-      }
-      "verdict" => <Verdict trial={trial}/>
-      "meters" => <Span
-        least={spread?.least.meters.text()}
-        greatest={spread?.greatest.meters.text()}
-        unit="m"
-      />
-      "seconds" => <Span
+  match column {
+    :name => <div class="cell" data-figure={column}>
+      <SheetLink name={trial.motor.name}/>
+      <small>{mounting_text(trial)}</small>
+      <ChoiceMark trial={trial}/>
+      <KeyCaution trial={trial}/>
+    </div>
+    :verdict => <div class="cell" data-figure={column}><Verdict trial={trial}/></div>
+    :meters => <div class="cell" data-figure={column}>
+      <Span least={spread?.least.meters.text()} greatest={spread?.greatest.meters.text()} unit="m"/>
+    </div>
+    :seconds => <div class="cell" data-figure={column}>
+      <Span
         least={spread?.least.seconds.text()}
         greatest={spread?.greatest.seconds.text()}
         unit="s"
       />
-      "effort" => {
-        <b>"{works.key_torque} mN·m"</b>
-        <small>"{works.turns} turns"</small>
-      }
-      "per_toy" => {
-        <b>{words.money(trial.per_toy)}</b>
-        if spare > 0 { <small class="warning">"{spare.with_commas()} spare"</small> }
-      }
-      else => {
-        <b>{words.money(trial.quote.total)}</b>
-        <small>
-          if spare > 0 { "minimum " } {words.order(trial.quote)}
-        </small>
-      }
-    }
-  </div>
+    </div>
+    :effort => <div class="cell" data-figure={column}>
+      <b>"{works.key_torque} mN·m"</b>
+      <small>"{works.turns} turns"</small>
+    </div>
+    :per_toy => <div class="cell" data-figure={column}>
+      <b>{words.money(trial.per_toy)}</b>
+      if spare > 0 { <small class="warning">"{spare.with_commas()} spare"</small> }
+    </div>
+    :total => <div class="cell" data-figure={column}>
+      <b>{words.money(quote.total)}</b>
+      <small>
+        if spare > 0 { "minimum " } {words.order(quote)}
+      </small>
+    </div>
+    :finalist => <FinalistButton trial={trial}/>
+  }
 }
 
 view Span(least: Text?, greatest: Text?, unit: Str) {

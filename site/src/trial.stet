@@ -12,8 +12,9 @@ import ./performance { Performance, Spread, performance_of }
 import ./pricing { Quantity, Quote, Yuan }
 import ./toy { Toy }
 
-// `choice` is the orientation that the designer chose, whether or not it works in this toy.
-pub data Trial { motor: Motor, choice: Orientation?, outcome: Outcome, quote: Quote, per_toy: Yuan }
+// `choice` is the orientation that the designer chose, whether or not it works in this toy. The
+// motor never changes, and it's last because the page compares fields in order before it redraws.
+pub data Trial { quote: Quote, per_toy: Yuan, outcome: Outcome, choice: Orientation?, motor: Motor }
 
 pub type Outcome = refused(Refusal) | mounted(Mount)
 
@@ -97,7 +98,7 @@ pub fn try_motor(
   choice = choices.way_of(motor.name)
   outcome = outcome_in(way_to_try(motor.casing, toy, choice), motor, toy, demands)
   quote = motor.prices.quote(toys)
-  Trial { motor, choice, outcome, quote, per_toy: quote.per_toy(toys) }
+  Trial { quote, per_toy: quote.per_toy(toys), outcome, choice, motor }
 }
 
 fn way_to_try(casing: Casing, toy: Toy, choice: Orientation?) -> Orientation {
