@@ -10,7 +10,12 @@ import ./rounding { Finish }
 import ./toy { Floor, Toy }
 import ./trial { Mount, Trial, try_motor }
 
-pub type Measure = distance | time | effort | price
+pub table Measure | label: Str {
+  distance        | "Distance"
+  time            | "Running time"
+  effort          | "Winding effort"
+  price           | "Price per toy"
+}
 
 // In centimeters, tenths of a second, mN·m or fen.
 pub fn Measure.amount(self, trial: Trial, finish: Finish) -> Int {

@@ -2,6 +2,8 @@
 import ./geometry { Block, Mm, Orientation, Side, Vector, direction, rotated }
 import ./motor { Casing }
 import ./pricing { Quote, Yuan }
+import ./rounding { Meters, Seconds }
+import ./wishes { Band, Measure }
 
 pub fn money(amount: Yuan) -> Text {
   "¥{(amount.units / 100).with_commas()}.{(amount.units % 100).zero_pad(2)}"
@@ -18,6 +20,25 @@ pub fn size(block: Block) -> Text {
 }
 
 expect size(Block { length: 100.0, width: 9.5, height: 12.0 }) == "100 × 9.5 × 12 mm"
+
+// `units` are those of Measure.amount.
+pub fn amount(measure: Measure, units: Int) -> Text {
+  match measure {
+    :distance => "{F64(Meters.units(units))} m"
+    :time => "{F64(Seconds.units(units))} s"
+    :effort => "{units} mN·m"
+    :price => money(Yuan.units(units))
+  }
+}
+
+pub fn band(measure: Measure, limits: Band) -> Text {
+  low = amount(measure, limits.low)
+  match limits.high {
+    none => if limits.low == 0 { "Any" } else { "At least {low}" }
+    some(high) if limits.low == 0 => "Up to {amount(measure, high)}"
+    some(high) => "{low} to {amount(measure, high)}"
+  }
+}
 
 table place(side: Side) -> Str {
   :front  => "in front"
