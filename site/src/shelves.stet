@@ -60,12 +60,15 @@ table empty_text(shelf: Shelf) -> Str {
   :refused  => "Every motor can be mounted in this toy."
 }
 
-fn is_on(shelf: Shelf, trial: Trial) -> Bool { project.wishes.shelf_of(trial) == shelf }
+fn trials_on(shelf: Shelf) -> List<Trial> {
+  project.trials.filter(trial => project.wishes.shelf_of(trial) == shelf)
+}
 
 pub view Shelves() {
   var open = Shelf.offered
   var query = data_table.Query { page_size: catalog.motors.size }
 
+  live rows = trials_on(@open).map(trial => Row(trial))
   live columns = Column.all.map(
     shown => data_table.column(
       shown.name,
@@ -75,7 +78,7 @@ pub view Shelves() {
     )
   )
   live table = data_table.table(
-    project.trials.filter(trial => is_on(@open, trial)).map(trial => Row(trial)),
+    @rows,
     row => row.name,
     @columns,
     query: @query,
@@ -93,9 +96,7 @@ pub view Shelves() {
   >
     view label(shelf) {
       "{shelf.label} "
-      <span class="count shelf-{shelf.name}">
-        {project.trials.count(trial => is_on(shelf, trial))}
-      </span>
+      <span class="count shelf-{shelf.name}">{trials_on(shelf).size}</span>
     }
   </tabs.Tabs>
   <tabs.Panel id="shelves">
