@@ -1,275 +1,274 @@
 # Motors for a Windup Toy
 
-A catalog of sixty made-up spring motors, sorted by what each one would do inside your toy. It's a
-web page with no server, written in Stet. Stet's pages are experimental, and this one has only been
-tried in Chromium.
+This page helps a toy designer pick a clockwork motor. You describe your toy, and it tries sixty
+made-up motors inside it. It tells you which ones fit, how far and how long each would run, and what
+your order would cost, and then it races your finalists side by side.
 
-1. **Describe the toy:** its cavity, the sides where the key may go, its weight, its wheels, the
-   floor and how many you'll make. Or start from one of four examples. Tick any other floors that it
-   must work on, and allow for a weak spring.
-2. **Filter** by distance, running time, winding effort and price. Motors that are filtered out,
-   won't move or won't mount stay on tabs of their own. One whose key is behind a wheel is marked.
-3. **Click a motor's name** for scale drawings of its orientations, its run on each floor, its spare
-   torque, a chart of its fading torque and its price breaks. You can choose its orientation there.
-4. **Press Race** on up to four motors, and let them go. You can pause the race or scrub through it.
+It's written in Stet and has no server, so your work is saved in your browser. Stet's pages are
+experimental, and this one has only been tried in Chromium.
 
-Your toy, ticks, allowance, filters, finalists and chosen orientations are saved in the browser, and
-so is every Undo that's on offer.
+## Starting and serving it
 
-    stet run --watch    # serves the page, and needs Node 22.15 or later
-    stet test --scripts # some tests, and the scripts in test/, need Chromium
-    stet prove
+    stet run --watch    # serves the page at http://127.0.0.1:8080, and needs Node 22.15 or later
     stet release        # writes the site to site/dist
+    python3 -m http.server --bind 127.0.0.1 --directory site/dist
 
-**The released site has to be served over HTTP or HTTPS, from the top of its address.** Any host for
-static files will do, as will `python3 -m http.server --bind 127.0.0.1 --directory site/dist`. It
-doesn't open from a file, or from a server's subfolder.
+Any host for static files will do, but the site has to be served over HTTP or HTTPS, from the top of
+its address. It doesn't open from a file, or from a server's subfolder.
 
-## Several floors, and a weak spring
+## An example
 
-- **The floors that count** are the chosen floor and those ticked under "Must also work on". Choosing
-  another floor changes no tick.
-- **The allowance** is a whole percent from 0 to 30. A weak motor has that much less torque
-  throughout, with the same turns, gearing and unloaded speed. Its axle torque is rounded down once,
-  at the end.
-- A fresh page or an older save has no ticks and 0%. Examples, Undo and "Clear filters" leave both
-  alone.
-- **Each motor that mounts is tried on every floor that counts, with a full spring and a weak one.
-  Springs between those aren't tried,** and one of them may run farther or longer than either.
-- **Its verdict is the worst of its tries:** Stalled, then Spins in place, Wheelspin and Clean start.
-  With more than one try, any verdict but Clean start names the hardest floor where a full spring
-  gets it. If only a weak spring does, it names the hardest floor where that happens, and says "weak
-  spring".
-- A motor that moves shows its least and greatest distance and time. Sorting and the histograms go by
-  the least, and a match has every try within the filters. Winding effort is the full spring's.
-- **Spare torque** is the greatest whole percent that the spring can lose and stall on no floor that
-  counts. It may exceed 30.
-- **The track** runs on the chosen floor, with full springs unless its switch is on. A finalist that
-  won't move in some try keeps its lane, which gives its row's verdict even if it runs there. Each
-  key is drawn on the side that its row gives.
+Say that you're making 1,800 toys. Each has to go 4 m on wood and on carpet, and its motor may cost
+¥2.50. A fresh page shows a duckling on Wood, whose key may go on the right, the top or the rear.
 
-## Choosing a motor's orientation
+1. Type a length of 32, a width of 16 and a height of 22, and press Left to allow the key there too.
+   Type a weight of 35, a wheel diameter of 30 and 1800 toys to make. The tabs show that 33 motors
+   match, 3 won't move and 24 won't mount.
+2. Tick Carpet under "Must also work on", and allow 10% for a weak spring. That leaves 12 matches.
+3. Slide Distance to "At least 4 m", and Price per toy to "Up to ¥2.50". That leaves Magpie 7,
+   Magpie 11, Firefly 6 and Firefly 5. Only Magpie 11 has a "Clean start", and it goes 5.20 to 8.33 m.
+4. Press Race in its row, and then "Let them go". It runs in lane 4, and stops at 8.33 m in 24.4 s.
+5. Click its name to open its *sheet*. It mounts upright, with its key on the left and behind the
+   wheel, and has 30% of its torque to spare. The price is "1,800 × ¥2.50 = ¥4,500.00".
 
-- **"Use this way"** on a motor's sheet chooses the orientation that you're looking at, if it works.
-  Only looking changes nothing. A motor has at most one choice, a new one replaces it, and **"Let the
-  page choose"** gives it up. With no choice, it's mounted in the first orientation that works.
-- **A motor's row, its key on the track and its newly opened sheet always agree on how it's
-  mounted.** The row and the sheet's list mark a choice that's in use as "Your choice".
-- **A choice changes no verdict, tab, distance, time or price, and nothing about another motor.**
-- **If a change to the toy rules your choice out, it's set aside, and comes back by itself when it
-  works again.** A motor is never offered in an orientation that doesn't work, so until then it's
-  mounted, or refused, as if you hadn't chosen. Its row and its sheet say "Choice set aside" in place
-  of "Your choice", and you can still replace the choice or give it up.
-- Choices are part of your design, so an example clears them and Undo brings them back. "Clear
-  filters" and leaving the track don't touch them. A fresh page or an older save has none.
+site/src/readme.tests takes these same steps.
 
-## Undo
+## The rules
 
-- The page holds one *design*: a toy, its finalists and its choices. **If an example or an Undo
-  replaces your own, an Undo is offered until you use or dismiss it,** even after a reload or when you
-  next open the page. An example that you haven't changed needs none.
-- **It brings back exactly the design that was replaced,** and leaves the rest alone.
-- All of them are kept, with no limit but the browser's storage. Every open tab offers the same ones,
-  and F8 takes the keyboard to the newest. A fresh page or an older save offers none.
+A rule that's **proved** holds for any motor, toy, ticks, allowance and choices, and its claims are in
+the files that are named, in site/src. The proofs have three gaps:
 
-## The rules, and what's proved
+- They cover the calculations, and not the page. It's only tested that your entries, presses and saves
+  reach them, and that the table, the track and the sheet show their answers.
+- They take each run's distance and time as given, and the motors' and the floors' figures too.
+- They hold whenever a calculation gives an answer, and don't say that it finishes.
 
-The rules below are proved for any motor, toy, ticks, allowance and choices. The claims are in the
-files that are named, in site/src. A *try* is one floor that counts, with a full spring or a weak one.
+### Describing the toy
 
-The proofs share three gaps:
+These are proved (toy.stet, dial.stet):
 
-- **They cover the calculations, and not the page.** It's only tested that your entries, presses and
-  saves reach them, and that the table, the track and the sheet show their answers.
-- **They take each try's distance and time as given,** and the motors' and the floors' figures too.
-  Those are only tested.
-- **They don't say that a calculation finishes.** They hold whenever it gives an answer.
+- The key can be allowed on any side but the bottom, and that changes nothing else about the toy.
+- The weight's and the wheel's sliders span their fields' limits. Unless it's at the limit, a step
+  moves the figure its own way, by at most 10% or 2 g or mm, whichever is larger. Up to 300 g and 80 mm
+  the steps are 1, and those take at least half of each slider.
+
+These are only tested:
+
+- Above that, the steps are 10 g and 2 mm. An arrow key takes one step from the figure that's shown,
+  and a typed figure stays exactly as it is until its slider is moved.
+- A cavity is 1 to 300 mm each way, and a wheel is 5 to 200 mm. A toy weighs 1 to 2,000 g without its
+  motor, which is added. You can make 1 to 1,000,000 toys. Any other entry is refused.
+- Sizes and weights go by tenths. Further zeros make no difference, so 12.50 is 12.5, but a finer
+  figure is refused and never rounded.
+- In a size or a weight, in any language, a point marks the decimals, and so does the Chinese full
+  stop in 12。5. A comma can only mark the thousands, as in 1,500, so 1,50 and 12,5 are refused.
 
 ### Mounting
 
-- **A motor is offered only in an orientation that works:** one that drives forward, fits the cavity,
-  puts the key on an allowed side and clears the floor. It's under "Won't mount" only if none of its
-  24 orientations works. (geometry.stet, mounting.stet, trial.stet)
-- **A motor that won't mount is given the first of those four rules that no orientation gets past,**
-  taking them in that order. So "Too big" means that no orientation which drives forward fits. Curing
-  that may leave a later rule broken. (mounting.stet, trial.stet)
-- **Its sheet opens on the nearest miss.** If it's too big, that's the orientation which drives forward
-  and needs the fewest millimeters added to the cavity. If it scrapes the floor, it's the one that
-  would work with the smallest wheels. (mounting.stet, trial.stet)
-- **Words such as "Upside down" and "in front" say where the motor and its key really point.** No two
-  orientations with the axle across the toy share their words, and no two sides do. (words.stet)
-- **A motor is marked "Key behind wheel" exactly when it's mounted with its key on the left or the
-  right, and the key's center is strictly inside the wheel's circle.** (mounting.stet, trial.stet)
-- **Any side but the bottom can be allowed for the key.** Allowing or forbidding one changes nothing
-  else about the toy. (toy.stet)
+An orientation *works* if it drives forward, fits the cavity, puts the key on an allowed side and
+keeps the casing from touching the floor. An exact fit counts, so take your tolerance off the cavity.
+The axle and the key may come out anywhere on their sides.
 
-### Your choices
+These are proved (geometry.stet, mounting.stet, trial.stet, words.stet):
 
-- **A motor is mounted as you chose, and marked "Your choice", exactly when that orientation works.**
-  Otherwise it's mounted, or refused, as if you hadn't chosen. (trial.stet)
-- **A choice changes no verdict, tab, distance, time, price or "Key behind wheel" mark.** (wishes.stet)
-- **Making a choice or giving it up changes nothing about a motor with another name.** That the sixty
-  names differ is only tested. (choices.stet, trial.stet)
+- A motor is offered only in an orientation that works, and is under "Won't mount" only if none of its
+  24 does.
+- A motor that won't mount is given the first of those four conditions that no orientation gets past.
+  So "Too big" means that no orientation which drives forward fits, and curing that may leave a later
+  condition unmet.
+- Its sheet opens on its nearest miss. If it's too big, that needs the fewest millimeters added to the
+  cavity, and if it scrapes the floor, that would work with the smallest wheels.
+- Words such as "Upside down" and "in front" say where the motor and its key really point. No two
+  sides share their words, and nor do two orientations with the axle across the toy.
+- A motor is marked "Key behind wheel" exactly when it's mounted with its key on the left or the right,
+  and the key's center is strictly inside the wheel's circle.
 
-### Examples and Undo
+That mark is only a warning that you'll need a removable key and a hole for it. It's only tested that
+a motor's row, its lane and its newly opened sheet agree on the mark, and on how it's mounted.
 
-- **An example or an Undo sets just the design, and offers back the one that it replaced,** unless
-  that's an unchanged example. Pressing that Undo gives exactly the same toy, finalists and choices,
-  whatever was changed in between. (saved.stet)
-- **Using or dismissing an Undo takes away only the offers with its id.** The ids are random. That
-  they differ, and that the offers outlast a reload, is only tested. (saved.stet)
+### Choosing an orientation
 
-### Starting
+The page uses the first orientation that works, unless you make a *choice* on the motor's sheet.
 
-- **A motor that mounts is marked as stalled exactly when, in some try, it has less torque than the toy
-  needs to start.** It's then under "Won't move", and its row has no distance or time. The torques
-  follow the formulas in launch.stet, with what the motor and the tires can give rounded down, and
-  what the toy needs rounded up. (launch.stet, trial.stet, wishes.stet)
-- **More weight, a softer floor or a weaker spring never cures a stall.** A spring that's too weak even
-  with perfect gears always stalls. (launch.stet)
-- **The verdict is the worst of a motor's tries,** and names a floor and a spring as "Several floors,
-  and a weak spring" says above. (demands.stet, trial.stet)
-- **Spare torque is the greatest whole percent that the spring can lose and stall on no floor that
-  counts.** A motor that mounts is stalled exactly when a full spring stalls, or the allowance exceeds
-  its spare torque. (demands.stet, trial.stet)
+These are proved (choices.stet, trial.stet, wishes.stet):
 
-### Filters and prices
+- A motor has at most one choice. It's mounted that way, and marked "Your choice", exactly when that
+  orientation works. Otherwise it's mounted, or refused, as if you hadn't chosen.
+- A choice changes no verdict, tab, distance, time, price or "Key behind wheel" mark, and nothing about
+  a motor with another name.
 
-- **The matches are exactly the motors that move, and are within all four filters, in every try.** A
-  moving motor's least and greatest figures are those of its tries. A spring between the full one
-  and the weak one may still break a filter. (wishes.stet, trial.stet)
-- **Ticking a floor never adds a match,** and changes no other tick, nor the allowance. (wishes.stet,
-  demands.stet)
-- **Raising the allowance never takes a motor off "Won't move".** It can turn one that's filtered out
-  into a match, since the old weak spring is no longer tried. (wishes.stet)
-- **The ticks and the allowance change no orientation, "Key behind wheel" mark, price or refusal to
-  mount.** With no ticks and 0%, a motor has just one try, on the chosen floor with a full spring, and
-  its verdict names no floor. (trial.stet)
-- **A quote is exact to the fen.** It's for the number of toys or the minimum order, whichever is more,
-  at the price of the largest break that it reaches. When a larger order is suggested, no order that
-  covers your toys costs less. (pricing.stet)
-- **A match's whole bill is at most your top price times your number of toys,** even with a minimum
-  order. (wishes.stet)
+These are only tested:
 
-### The lanes and the sliders
+- "Use this way" chooses the orientation that you're looking at, if it works, even if it's the page's
+  own. "Let the page choose" gives the choice up, and turns the sheet to the page's orientation.
+- A choice is kept as the toy, the filters and the finalists change. While it doesn't work, its row and
+  its sheet say "Choice set aside", and you can still replace it or give it up.
 
-- **A motor that's entered gets a lane whenever one is free, and never a second.** Entering or
-  withdrawing it leaves the other finalists in their lanes. When a save is read, each of its
-  finalists that's in the catalog keeps one lane, and the other lanes are free. (lineup.stet)
-- **One step of the weight's or the wheel's slider moves its figure in that step's direction, by at
-  most 10% or 2 g or mm,** whichever is larger. The figure stays put only at its field's limit, which
-  is where the slider ends. Up to 300 g and 80 mm the steps are 1, and those take at least half of
-  each slider. (dial.stet)
+### Starting and running
 
-## What's only tested
+The floors that *count* are the chosen one and those ticked under "Must also work on". The *allowance*
+is a whole percent from 0 to 30. A *weak spring* has that much less torque throughout, with the same
+turns, gearing and unloaded speed. A *try* is one floor that counts, with a full spring or a weak one.
+Springs between those two aren't tried, though one may run farther or longer than either, and so break
+a filter.
 
-- **Distance and time** are within 0.2% of a slow simulation of the same physics, before they're
-  rounded for the page. All sixty motors are tried on every floor, with full springs and weak ones:
-  in a grid of toys from the least to the greatest, in random toys, and in toys that barely use up
-  the spring, where the time is hardest to get right. Neither was compared with a real toy. The page
-  says how the estimate works.
-- **The catalog's own figures.** Each motor is compared with its data sheet in site/src/golden, and
-  is quoted on both sides of each break in its price list there. Those files began as copies of the
-  catalog, so they catch a later slip. A change that's meant has to be made in both.
-- **The floors' figures** are those in the table below. The slow simulation has its own copy.
-- **That a run goes only forward and comes to rest,** and slips just when it's marked as wheelspin.
-- **That a typed size or weight is used exactly,** with up to 500 zeros after its tenths, that a
-  comma is taken only for thousands, and that "。" follows the same rules as ".".
-- **That a filter's slider sets the limit that it shows,** and can set one just above any motor's
-  figure, in random and extreme toys.
-- **That a motor's row, its key on the track and its newly opened sheet agree** on how it's mounted,
-  and on whether the key is behind a wheel.
-- **That Race and Replace enter and withdraw the right motors,** and that an arrow key moves a slider
-  one step from the figure that's shown.
-- **That scrolling never changes the toy, the filters or the race's time,** with six kinds of swipe
-  from each of the eleven sliders, and that a tap or a sideways drag does what the mouse does. The
-  fingers are Chromium's emulation, and no real phone was tried.
-- **That Undo brings back whatever an example or another Undo replaced,** across reloads and tabs,
-  and stays on offer until it's used or dismissed.
-- **That the ticks and the allowance are saved,** that an older save opens without them, and that
-  examples, Undo and "Clear filters" leave them alone.
-- **That choices are saved,** that an older save opens without them, that they outlast changes to the
-  toy, the filters and the track, and that an example clears them.
-- **That a contrast theme hides nothing that's set.** test/contrast.mjs forces Chromium's light and
-  dark colors, and reads the choices, words, filters and track back from the screen's pixels. Windows
-  itself wasn't tried.
-- **That each of the catalog's figures has a heading or a label,** on every tab. test/labels.mjs tries
-  over 200 widths from 320 px up.
-- **All that the page shows and does:** the form, the table, the sliders, the drawings, the marks
-  for a choice and for a key behind a wheel, the sheet's buttons and floors, the chart, the race, its
-  keys and saving. Page tests read words, figures and shapes back, and compare them with answers that
-  were worked out separately.
-  For two toys with a single try, they compare every motor's verdict and figures in the table with
-  what was calculated. They also try wrong entries, two tabs at once, narrow screens and random use.
+These are proved (launch.stet, demands.stet, performance.stet, trial.stet, wishes.stet):
 
-## What's checked as it runs
+- A motor that mounts is "Stalled" exactly when, in some try, it has less torque than the toy needs to
+  start, so just enough is enough. What the motor and the tires can give is rounded down once, at the
+  end, and what the toy needs is rounded up.
+- More weight, a softer floor or a weaker spring never cures a stall, and a spring that's too weak
+  even with perfect gears always stalls.
+- A motor's verdict is the worst of its tries. From the worst, they're "Stalled", "Spins in place",
+  "Wheelspin" and "Clean start". The first two are under "Won't move", and have no distance or time.
+  The others have the least and the greatest of their tries.
+- With more than one try, any verdict but "Clean start" blames the hardest floor where a full spring
+  gets it. If only a weak spring does, it blames that spring, and the hardest floor where it does. With
+  no ticks and 0%, the only try is the chosen floor with a full spring.
+- *Spare torque* is the greatest whole percent that the spring can lose and stall on no floor that
+  counts. So it may exceed 30, and a motor that spins in place may have some. A motor is stalled
+  exactly when a full spring stalls, or the allowance exceeds its spare torque.
+- A tick changes no other tick, nor the allowance. Neither of them changes how a motor mounts or what
+  it costs.
 
-- A number that's typed outside its limits is refused, and a save that breaks them gives way to the
-  duckling.
-- A distance or a time that isn't a finite number panics, and is never shown.
-- When the page is built, each price list has to rise in quantity and fall in price, and each axle has
-  to be inside its casing.
+These are only tested:
 
-## Choices where the brief is silent
-
-- A casing that would touch the floor is refused, and a key is never allowed underneath.
-- An exact fit counts, so take your tolerance off the cavity. The axle and the key may come out
-  anywhere on their sides.
-- A key is behind a wheel if it's on the left or the right, and its center is strictly inside the
-  wheel's circle. That takes a removable key and a hole, so a motor that mounts that way is marked
-  "Key behind wheel" in its row, on whichever tab, and in its lane, and its sheet says so too. The
-  mark changes no verdict, tab, orientation, run or price. A motor that won't mount has none.
-- The toy's weight leaves out the motor, which is added. A run is the same in every orientation that
-  works.
-- You can choose the orientation that the page would have, and it then stays put as the toy changes.
-- "Let the page choose" turns the sheet to the page's orientation. Neither button restarts the race.
-- A motor with just enough torque is a "Clean start".
-- A floor that's both chosen and ticked is tried once, and at 0% there's no weak spring to try.
-- The sheet's chart shows the chosen floor and a full spring, whichever springs are racing.
-- The track's switch isn't saved. The race goes back to the line when its springs change, but not
-  when a floor is ticked.
-- A finalist that stays on the line says why, as in "Spins in place here", beneath its row's verdict.
-- The track shows a toy's right side, so a key on its left is drawn as a dashed outline.
-- Spare torque is only about stalling, so a motor that spins in place may have some.
-- Sorting by verdict goes by its name, and not by the floor that it blames.
-- A motor that spins its wheels but gets away is offered, with a warning. One that spins in place
-  isn't.
-- Winding effort is the torque of the key's last turn.
-- Prices are in yuan. The price per toy is the whole order divided among the toys and rounded up, so
-  it counts the spare motors in a minimum order.
-- The price filter judges the quote for the number of toys entered. Only the sheet suggests a larger,
-  cheaper order.
-- The weight's slider goes by 10 g above 300 g, and the wheel's by 2 mm above 80 mm. A typed figure
-  stays exactly as it is until its slider is moved.
-- A finger sets a slider once it has set off sideways, or as it lifts from a tap. One that scrolls,
-  zooms or stops a coasting page changes nothing, even for a moment.
-- The filters' sliders go evenly up to 20 m, 80 s and ¥8, and by ever larger round numbers after that.
-- On a full track, a new finalist may replace the one in the last lane. If that one has been replaced
-  by the time you answer, you're asked again, and if the new one no longer mounts, you're told.
-- In a contrast theme, whatever is set is filled, and the track is drawn in lines. The floors'
-  swatches, the toys, the keys and a sheet's pictures keep their own colors.
-- A finalist keeps its lane when the toy changes, and says so if it now stalls or won't mount.
-- Sizes and weights go by tenths. A cavity is 1 to 300 mm each way, a wheel 5 to 200 mm and a toy 1
-  to 2,000 g, and you can make up to 1,000,000.
-- Zeros after the tenths make no difference, so 12.50 is 12.5. A finer figure is refused, and never
-  rounded. In a size or a weight, whatever the browser's language, a comma can only mark the
-  thousands, as in 1,500. So 1,50 and 12,5 are refused. A point always marks the decimals, and so
-  does a Chinese keyboard's full stop, as in 12。5.
-
-The floors have these made-up figures. Grip is the tires' coefficient of friction, and sink is how far
-ahead of the axle the floor pushes back on a rolling wheel.
+- Distance and time are within 0.2% of a slow simulation of the same physics, before they're rounded.
+  All sixty motors are compared on every floor, with full and weak springs, in extreme toys, random
+  toys and toys that barely use up the spring. Nothing was compared with a real toy. The page says how
+  it estimates, and panics rather than show a figure that isn't finite.
+- A run goes only forward, comes to rest, and slips just when it's marked as wheelspin.
+- A sheet lists a motor's runs on all five floors, and charts the chosen floor with a full spring.
+- The floors have these made-up figures. Grip is the tires' coefficient of friction, and sink is how
+  far ahead of the axle the floor pushes back on a rolling wheel.
 
 | Floor | Glazed tile | Wood | Foam mat | Carpet | Shaggy rug |
 |-|-|-|-|-|-|
 | Grip | 0.35 | 0.55 | 0.90 | 0.75 | 0.65 |
 | Sink, mm | 0.35 | 0.6 | 1.3 | 2.2 | 3.6 |
 
-## Stet's parts
+### Prices
 
-The page uses the starter's look, icons, extra/data_table, and the dialog, tabs, toasts, tooltips and
-range slider. It leaves out four that might have fitted:
+Prices are in yuan. These are proved (pricing.stet, trial.stet):
 
-- The combobox's MultiSelect, since five sides or floors are quicker to see and tick as checkboxes.
-- extra/sortable, since the order of the lanes means nothing.
-- extra/panes, since the form has one useful width, and stacks on a phone.
-- extra/zoomable, since a drawing has only a few shapes, and its sizes are written under it.
+- A quote is exact to the fen. It's for your number of toys or the minimum order, whichever is more, at
+  the price of the largest break that it reaches.
+- The price per toy is the whole order divided among your toys and rounded up, so it includes the spare
+  motors of a minimum order.
+- When a sheet suggests a larger order, no order that covers your toys costs less.
+
+### Filtering and sorting
+
+Winding effort is the torque of the key's last turn, with a full spring. These are proved
+(wishes.stet):
+
+- The matches are exactly the motors that move, and are within all four filters, in every try.
+- The price filter judges the quote for your own number of toys, so a match's whole bill is at most
+  your top price times that number.
+- Ticking a floor never adds a match. Raising the allowance never takes a motor off "Won't move",
+  though it can turn one that's filtered out into a match, since the old weak spring is no longer tried.
+
+These are only tested:
+
+- The filters' sliders go evenly up to 20 m, 80 s and ¥8, and then by ever larger round numbers. Each
+  sets the limit that it shows, and can set one just above any motor's figure. Its top means no limit.
+- Sorting and the histograms go by a motor's least distance and time. A verdict sorts by its name, and
+  not by the floor that it blames.
+
+### The race
+
+It's proved (lineup.stet) that a motor that's entered gets one of the four lanes whenever one is free,
+and never a second, and that the other finalists stay in their lanes as it comes or goes. The rest is
+only tested:
+
+- On a full track, a new finalist may replace the one in the last lane. If that one has been replaced
+  by the time you answer, you're asked again, and if the new one no longer mounts, you're told.
+- The race is on the chosen floor, with full springs unless "Race the weak springs" is on. You can pause
+  it or scrub through it. It goes back to the line when the toy, the finalists or its springs change,
+  but not for a filter, a tick or a choice.
+- A finalist keeps its lane even if it won't mount or won't move in some try. The lane then gives its
+  row's verdict, and if it stays on the line, says why, as in "Spins in place here".
+- The track shows a toy's right side, so a key on its left is a dashed outline.
+
+### Examples and Undo
+
+A *design* is a toy with its finalists and its choices. The page shows one at a time, and has four
+examples to start from, which have no choices.
+
+These are proved (saved.stet):
+
+- An example or an Undo replaces just the design, and offers an Undo for the one that it replaced,
+  unless that's an unchanged example. That Undo brings back exactly the same design, whatever was
+  changed in between.
+- Using or dismissing an Undo takes away only the offers that have its id.
+
+It's only tested that the ids, which are random, differ, that every Undo stays on offer until it's used
+or dismissed, and that F8 takes the keyboard to the newest. Only the browser's storage limits how many
+are kept.
+
+### Saving
+
+It's proved (lineup.stet) that each of a save's finalists that's in the catalog keeps one lane, and
+that the other lanes are free. The rest is only tested:
+
+- The design, the number of toys, the ticks, the allowance, the filters and the Undos are saved, and
+  every open tab shares them. The race's switch and speed aren't saved.
+- An older save opens whole. Like a fresh page, it has no ticks, allowance, choices or Undos if it
+  never had them. Each save is checked as it's read, and one that's unreadable or breaks a limit gives
+  way to the duckling.
+
+### Screens
+
+These are only tested, and in Chromium's emulation, with no real phone and no real Windows theme.
+
+- A finger sets a slider once it has set off sideways, or as it lifts from a tap, just as the mouse
+  would. One that scrolls, zooms or stops a coasting page changes nothing, even for a moment.
+- In a contrast theme, whatever is set is filled, and the track is drawn in lines. The floors'
+  swatches, the toys, the keys and a sheet's pictures keep their own colors.
+- From 320 px up, each of the catalog's figures has a heading or a label.
+
+## Known flaws
+
+- A filter's thumb tells a screen reader its position, as in 200 for ¥2.00. The text above it is right.
+- In a window of 1366 × 650, the form's edge cuts off the message for a wrong "Toys to make".
+- A stalled motor's sheet suggests "a harder floor" even on Glazed tile, which is the hardest.
+- Printed without backgrounds, the allowed sides and the chosen floor are paler than the others.
+- At 320 px, the labels on the track's ruler run together from 100 m on.
+
+## For a programmer
+
+A change has to pass `stet prove --thorough`, and then `stet test --thorough --scripts`, which needs
+Chromium. If you change a type that's saved, run `stet accept` and commit what it writes in saved/.
+
+These are the .stet files in site/src. A view's styles are in the .css file of the same name.
+
+| Part | Files |
+|-|-|
+| The facts | `toy` and `motor` are the types, `catalog` has the sixty motors, and `examples` the four toys. |
+| Mounting | `geometry` turns boxes, `mounting` judges an orientation, and `choices` keeps the designer's. |
+| Running | `launch` decides a start, `run` estimates the rest, and `rounding` rounds it. `demands` turns the ticks and the allowance into tries, and `performance` sums those up. |
+| The answer | `trial` joins a motor's mounting, its performance and its quote from `pricing`. `wishes` are the filters, which put each trial on a *shelf*, meaning one of the four tabs. |
+| The state | `project` is what the views read and change, and `saved` is what's stored. A `design` has a `lineup` of finalists. |
+| The page | `app` lays it out, `tray` is the row of keys at its top, `undo` has the toasts, and `method` explains the estimates. `words` writes figures, and `touch` steadies the sliders. |
+| The form | `toy_form` draws it, `typed` reads its figures, and `dial` has its sliders' arithmetic. |
+| The catalog | `filters` draws the sliders, with a `scale` and a `histogram` for each. `shelves` draws the tabs and the table, with the badges from `verdict` and the Race button from `finalists`. |
+| A sheet | `sheet` has four parts. `fitting` shows how the motor mounts, drawn by `blueprint` from `drafting`. `coping` lists the floors, `fading` charts the torque, and `costing` gives the price. |
+| The track | `race` has the runs and the clock, and `controls` works it. `track` draws the lanes, with a `runner` in each, over a `ruler`. |
+
+Tests are filed by subject, in the .tests file of that name. helpers.tests has the page tests' steps
+and readers, and samples.tests has a toy and a motor with round figures. The scripts in test/ read
+forced colors and the cards' labels from Chromium, which a page test can't do.
+
+The spec functions, the slow simulation in run.tests and the lists in site/src/golden repeat the code
+on purpose, so keep them apart from it. Those lists began as copies of the catalog, so they only catch
+a later slip, and a change that's meant has to be made in both. It's also only tested that the sixty
+names differ. The build checks that each price list rises in quantity and falls in price, and that
+each axle is inside its casing.
+
+The page uses Stet's look, icons, extra/data_table, dialog, tabs, toasts, tooltips and range slider.
+It leaves out four parts that might have fitted:
+
+- The combobox's MultiSelect is slower to read and tick than five checkboxes.
+- extra/sortable isn't needed, since the order of the lanes means nothing.
+- extra/panes isn't needed, since the form has one useful width, and stacks on a phone.
+- extra/zoomable isn't needed, since a drawing has only a few shapes, and its sizes are under it.
